@@ -1,0 +1,18 @@
+# Notes
+
+## Open questions
+- Is a vertex kept when its effective area is exactly the tolerance? SPEC.md doesn't say. It's kept,
+  so a tolerance of 0 gives back the whole line, even its vertices that lie on a straight run.
+- Is a closed ring, such as an island's coast, special? SPEC.md speaks only of lines, so it isn't.
+  A small budget or a large tolerance shrinks a ring to its two coinciding endpoints.
+
+## Rules that must always hold
+1. My line always starts and ends where it did, however little I ask for.
+2. I get back only my own points, in their original order, and none of them twice.
+3. I never get more points than my budget, unless it's under two, and never fewer than it allows.
+4. Asking for more detail only adds points. It never takes one away.
+5. Every result is what I'd get by removing the smallest triangle's vertex, one at a time, and no
+   vertex's recorded area is below that of one removed before it.
+6. A coordinate that isn't finite is refused, and I'm told which point has it. Any other line is
+   ranked.
+7. A long line doesn't keep me waiting: ranking takes n log n time, and a query works out no areas.

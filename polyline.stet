@@ -1,0 +1,3 @@
+// Simplifies a polyline progressively, by Visvalingam's effective area.
+
+pub module
