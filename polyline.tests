@@ -1,0 +1,96 @@
+import ./slow { Cell, Spot }
+
+data Town { name: Text, east: F64, north: F64 }
+
+fn rank_pairs(pairs: [(F64, F64)]) -> RankedLine<(F64, F64)> { rank(pairs, pair => pair) }
+
+fn rank_spots(spots: [Spot]) -> RankedLine<Spot> { rank(spots, spot => (F64(spot.x), F64(spot.y))) }
+
+fn spots_of(cells: [(Cell, Cell)]) -> List<Spot> { cells.map(((x, y)) => Spot { x, y }) }
+
+// Its vertices go in the order 1, 3, 2, with effective areas of 0, 3 and 8.
+const hill: List<(F64, F64)> = [(0.0, 0.0), (1.0, 2.0), (2.0, 4.0), (3.0, -1.0), (4.0, 0.0)]
+
+test "a budget gives back the user's own points" {
+  route = [
+    Town { name: "Ash", east: 0.0, north: 0.0 },
+    Town { name: "Birch", east: 1.0, north: 0.1 },
+    Town { name: "Cedar", east: 2.0, north: 5.0 },
+    Town { name: "Dale", east: 3.0, north: 0.0 },
+  ]
+
+  line = rank(route, town => (town.east, town.north))
+  expect line.by_budget(3).map(town => town.name) == ["Ash", "Cedar", "Dale"]
+  expect line.points == route
+}
+
+test "each larger budget adds the next most important vertex" {
+  line = rank_pairs(hill)
+  expect line.indices_by_budget(3) == [0, 2, 4]
+  expect line.indices_by_budget(4) == [0, 2, 3, 4]
+  expect line.by_budget(each(5, 6, Int.max_value())) == hill
+}
+
+test "both endpoints are kept when the budget is two or less" {
+  expect rank_pairs(hill).indices_by_budget(each(Int.min_value(), -1, 0, 1, 2)) == [0, 4]
+}
+
+test "a line of under three points comes back whole" {
+  short = hill[..each(0..3)]
+  expect rank_pairs(short).by_budget(each(Int.min_value(), 0, 1, 2, 3, Int.max_value())) == short
+}
+
+test "a closed ring keeps both copies of its endpoint" {
+  line = rank_pairs([(0.0, 0.0), (4.0, 0.0), (4.0, 4.0), (0.0, 1.0), (0.0, 0.0)])
+  expect line.indices_by_budget(4) == [0, 1, 2, 4]
+  expect line.by_budget(0) == [(0.0, 0.0), (0.0, 0.0)]
+}
+
+test "a coordinate that isn't finite is refused, wherever it is" {
+  size = each(1..=hill.size)
+  index = each(0..size)
+  bad = each(F64.nan(), F64.infinity(), -F64.infinity())
+  var pairs = copy hill[..size]
+  pairs[index] = each((bad, 0.0), (0.0, bad))
+  expect rank_pairs(pairs) fails NotFinite { index: found } and found == index
+}
+
+test "the refusal names the first bad point" {
+  expect rank_pairs([(0.0, 0.0), (F64.nan(), 0.0), (0.0, F64.nan())]) fails NotFinite { index: 1 }
+  expect "{NotFinite { index: 1 }}" == "the point at index 1 has a coordinate that isn't finite"
+}
+
+test "coordinates are asked for once, and never by a query" {
+  var calls = 0
+  line = rank(hill, pair => {
+    calls += 1
+    pair
+  })
+
+  expect line.by_budget(3).size == 3 and calls == hill.size
+}
+
+test "every budget matches the slow way" (cells: List<(Cell, Cell)>) {
+  spots = spots_of(cells)
+  line = rank_spots(spots)
+  expect line.by_budget(spots.size) == spots
+  for stage in slow.stages(spots) {
+    expect line.indices_by_budget(stage.left.size) == stage.left
+    expect line.by_budget(stage.left.size) == stage.left.map(index => spots[index])
+  }
+}
+
+test "any floats are refused, or else give nested results" (pairs: List<(F64, F64)>) {
+  if pairs.any(((x, y)) => not (x.is_finite() and y.is_finite())) {
+    expect rank_pairs(pairs) fails NotFinite { .. }
+    return
+  }
+
+  line = rank_pairs(pairs)
+  for budget in 2..=pairs.size {
+    kept = line.indices_by_budget(budget)
+    expect kept.size == budget and kept.first() == 0 and kept.last() == pairs.size - 1
+    expect every i in 1..kept.size { kept[i - 1] < kept[i] }
+    expect line.indices_by_budget(budget - 1).all(index => kept.has(index))
+  }
+}
