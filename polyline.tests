@@ -37,7 +37,9 @@ test "both endpoints are kept when the budget is two or less" {
 
 test "a line of under three points comes back whole" {
   short = hill[..each(0..3)]
-  expect rank_pairs(short).by_budget(each(Int.min_value(), 0, 1, 2, 3, Int.max_value())) == short
+  line = rank_pairs(short)
+  expect line.by_budget(each(Int.min_value(), 0, 1, 2, 3, Int.max_value())) == short
+  expect line.by_tolerance(F64.infinity()) == short
 }
 
 test "a closed ring keeps both copies of its endpoint" {
@@ -67,7 +69,7 @@ test "coordinates are asked for once, and never by a query" {
     pair
   })
 
-  expect line.by_budget(3).size == 3 and calls == hill.size
+  expect line.by_budget(3) == line.by_tolerance(5.0) and calls == hill.size
 }
 
 test "every budget matches the slow way" (cells: List<(Cell, Cell)>) {
@@ -92,5 +94,47 @@ test "any floats are refused, or else give nested results" (pairs: List<(F64, F6
     expect kept.size == budget and kept.first() == 0 and kept.last() == pairs.size - 1
     expect every i in 1..kept.size { kept[i - 1] < kept[i] }
     expect line.indices_by_budget(budget - 1).all(index => kept.has(index))
+  }
+}
+
+test "a point's effective area is its triangle's when it goes, and an endpoint's is infinite" {
+  expect rank_pairs(hill).effective_areas() == [F64.infinity(), 0.0, 8.0, 3.0, F64.infinity()]
+}
+
+test "a vertex is kept by a tolerance of exactly its effective area, and by none larger" {
+  line = rank_pairs(hill)
+  expect line.by_tolerance(each(-F64.infinity(), -1.0, -0.0, 0.0)) == hill
+  expect line.indices_by_tolerance(each(5e-324, 3.0)) == [0, 2, 3, 4]
+  expect line.indices_by_tolerance(each(3.0.nextafter(4.0), 8.0)) == [0, 2, 4]
+  expect line.indices_by_tolerance(each(8.5, F64.infinity())) == [0, 4]
+}
+
+test "NaN isn't a tolerance" { expect Tolerance.of(F64.nan()) is none }
+
+test "a line whose areas are too large for an F64 is still ranked" {
+  far = F64.max_value()
+  line = rank_pairs([(-far, -far), (0.0, far), (0.0, 0.0), (0.0, -far), (far, 0.0)])
+  expect line.indices_by_tolerance(F64.infinity()) == [0, 1, 3, 4]
+  expect line.indices_by_budget(3) == [0, 3, 4]
+}
+
+test "every tolerance matches the slow way" (cells: List<(Cell, Cell)>) {
+  spots = spots_of(cells)
+  line = rank_spots(spots)
+  stages = slow.stages(spots)
+  areas = line.effective_areas()
+  expect stages.all(stage => areas[stage.removed] == stage.area)
+
+  // These fall on and between all the areas that the grid allows.
+  for quarters in -1..=73 {
+    tolerance = F64(quarters) / 4.0
+    var left = List<Size>.filled_by(spots.size, i => i)
+    for stage in stages {
+      if stage.area >= tolerance { break }
+      left = stage.left
+    }
+
+    expect line.indices_by_tolerance(tolerance) == left
+    expect line.by_tolerance(tolerance) == left.map(index => spots[index])
   }
 }
