@@ -7,9 +7,11 @@ pub fn Point.is_finite(self) -> Bool { @x.is_finite() and @y.is_finite() }
 // Any two finite numbers can be multiplied without overflow once each is divided by this.
 const huge_scale = 1.0.ldexp(513)
 
-// For finite points, the result is never NaN. It's infinite only if the area is too large for an
-// F64.
+// The result is infinite only if the area is too large for an F64.
 pub fn area(a: Point, b: Point, c: Point) -> F64 {
+  // It's never NaN. The prover doesn't follow floats as large as these can be.
+  tested claim if a.is_finite() and b.is_finite() and c.is_finite() { result >= 0.0 }
+
   // Working from the sides, and not from the corners' own coordinates, keeps a small triangle
   // accurate when it's far from the origin.
   doubled = cross(side(a, b), side(a, c)).abs()
