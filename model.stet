@@ -81,3 +81,32 @@ pub proof fn finds_smallest(points: [Point], left: [Int], end: Int, best: Int) {
 
   if best < end - 1 { finds_smallest(points, left, end - 1, best) }
 }
+
+// What's left is the vertices that will go later, and the endpoints.
+pub proof fn are_left(points: [Point], count: Int, vertices: [Int]) {
+  spec inner = max(points.size - 2, 0)
+
+  require 0 <= count <= inner, vertices.size == points.size - count
+  require every i in 0..inner - count { vertices[i] == next_vertex(points, count + i) }
+  require vertices[inner - count..] == left_after(points, inner)
+  decreases inner - count
+
+  claim is_permutation(vertices, left_after(points, count))
+
+  if count < inner { are_left(points, count + 1, vertices[1..]) }
+}
+
+pub proof fn only_shrinks(points: [Point], fewer: Int, more: Int) {
+  require 0 <= fewer <= more <= max(points.size - 2, 0)
+  decreases more
+  claim every vertex in left_after(points, more) { left_after(points, fewer).has(vertex) }
+
+  if fewer < more { only_shrinks(points, fewer, more - 1) }
+}
+
+pub proof fn stays_removed(points: [Point], count: Int, later: Int) {
+  require 0 <= count < later <= points.size - 2
+  claim not left_after(points, later).has(next_vertex(points, count))
+
+  only_shrinks(points, count + 1, later)
+}

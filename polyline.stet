@@ -10,11 +10,19 @@
 
 pub module
 
+import ./model
 import ./removal { Removal }
 import ./triangle { Point }
 
-// A line's points, with the order in which simplifying removes them.
-pub type RankedLine<P: Owned> { pub readonly points: List<P>, removals: List<Removal> }
+// A line's points, with the order in which simplifying removes them. `positions` is their
+// coordinates, which only the claims need, so it takes no memory.
+pub type RankedLine<P: Owned> {
+  pub readonly points: List<P>,
+  positions: ProofOnly<List<Point>>,
+  removals: List<Removal>,
+}
+  claim @positions.size == @points.size and @removals.size == max(@points.size - 2, 0)
+  claim removal.follows_model(@positions, @removals)
 
 // An area, in the coordinates' unit squared. No area is above or below NaN, so any answer for that
 // would hide the caller's mistake.
@@ -34,6 +42,17 @@ NotFinite is Shown {
 // first.
 pub fn rank<P: Owned>(take points: List<P>, coordinates: fn(P) -> (F64, F64)) -> RankedLine<P>
     fails NotFinite {
+  claim fails == any point in old points { not is_finite(coordinates(point)) }
+  claim if fails NotFinite { index } {
+    (old points).find_where(point => not is_finite(coordinates(point))) == index
+  }
+
+  claim if succeeds {
+    identical(result.points, old points) and every index, position in result.positions {
+      identical((position.x, position.y), coordinates(result.points[index]))
+    }
+  }
+
   positions = points.map(point => {
     (x, y) = coordinates(point)
     Point { x, y }
@@ -44,45 +63,93 @@ pub fn rank<P: Owned>(take points: List<P>, coordinates: fn(P) -> (F64, F64)) ->
     fail NotFinite { index }
   }
 
-  RankedLine { points, removals: removal.remove_all(positions) }
+  RankedLine { points, positions: proof_only(positions), removals: removal.remove_all(positions) }
 }
 
 // Returns the line simplified to `budget` points, or all of it if it has no more than that. Both
 // endpoints are kept even if the budget is under two.
 pub fn RankedLine.by_budget<P: Owned + Copy>(self, budget: Int) -> List<P> {
+  claim identical(result, @indices_by_budget(budget).map(index => @points[index]))
+
   @indices_by_budget(budget).map(index => @points[index])
 }
 
 // Returns the indices in `points` of what `by_budget` keeps, in rising order.
 pub fn RankedLine.indices_by_budget(self, budget: Int) -> List<Size> {
+  claim result.size == min(if budget < 2 { 2 } else { budget }, @points.size)
+  claim model.is_simplification(@points.size, result)
+  claim result == model.left_after(@positions, @points.size - result.size)
+
   @indices_after(@points.size - min(max(budget, 2), @points.size))
 }
 
 // Returns the line without the vertices whose effective area is below `tolerance`. A tolerance of 0
 // keeps every point. For drawing, the area that one pixel covers is a good start.
 pub fn RankedLine.by_tolerance<P: Owned + Copy>(self, tolerance: Tolerance) -> List<P> {
+  claim identical(result, @indices_by_tolerance(tolerance).map(index => @points[index]))
+
   @indices_by_tolerance(tolerance).map(index => @points[index])
 }
 
 // Returns the indices in `points` of what `by_tolerance` keeps, in rising order.
 pub fn RankedLine.indices_by_tolerance(self, tolerance: Tolerance) -> List<Size> {
+  claim model.is_simplification(@points.size, result)
+  claim result == model.left_after(@positions, @points.size - result.size)
+
+  // The slow way stops at the first vertex whose recorded area reaches the tolerance.
+  claim every count in 0..@points.size - 2 {
+    (count < @points.size - result.size) == (model.next_area(@positions, count) < tolerance)
+  }
+
+  prove every later in 0..@removals.size {
+    every earlier in 0..later { @removals[earlier].area <= @removals[later].area }
+  }
+
   @indices_after(@removals.partition_point(removal => removal.area < tolerance))
 }
 
 // Returns each point's effective area, which is the largest tolerance that keeps it. An endpoint's
 // is infinite.
 pub fn RankedLine.effective_areas(self) -> List<F64> {
+  claim result.size == @points.size
+  claim result.size == 0
+    or (result[0] == F64.infinity() and result[result.size - 1] == F64.infinity())
+  claim every count in 0..@points.size - 2 {
+    result[model.next_vertex(@positions, count)] == model.next_area(@positions, count)
+  }
+
   var areas = List.filled(@points.size, F64.infinity())
-  for removal in @removals { areas[removal.vertex] = removal.area }
+  for count, removal in @removals {
+    invariant areas.size == @points.size
+    invariant areas.is_empty()
+      or (areas[0] == F64.infinity() and areas[areas.size - 1] == F64.infinity())
+    invariant every earlier in 0..count {
+      areas[@removals[earlier].vertex] == @removals[earlier].area
+    }
+
+    prove every earlier in 0..count { @removals[earlier].vertex != removal.vertex } by {
+      model.stays_removed(@positions, earlier, count)
+    }
+
+    areas[removal.vertex] = removal.area
+  }
+
   areas
 }
 
 // Returns the vertices that are left after `count` removals. It only looks at those, so a coarse
 // result is quick however long the line is.
 fn RankedLine.indices_after(self, count: Size) -> List<Size> {
+  proved require count <= @removals.size
+  claim result == model.left_after(@positions, count)
+
   var indices = @removals[count..].map(removal => removal.vertex)
   if @points.size > 0 { indices.push(0) }
   if @points.size > 1 { indices.push(@points.size - 1) }
+  proof model.are_left(@positions, count, indices)
   indices.sort_by_int(index => index)
+  proof permutation_sorted(indices, model.left_after(@positions, count), (a, b) => a < b)
   indices
 }
+
+spec fn is_finite(pair: (F64, F64)) -> Bool { pair.0.is_finite() and pair.1.is_finite() }
