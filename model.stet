@@ -99,6 +99,8 @@ pub proof fn are_left(points: [Point], count: Int, vertices: [Int]) {
 pub proof fn only_shrinks(points: [Point], fewer: Int, more: Int) {
   require 0 <= fewer <= more <= max(points.size - 2, 0)
   decreases more
+
+  about left_after(points, fewer), left_after(points, more)
   claim every vertex in left_after(points, more) { left_after(points, fewer).has(vertex) }
 
   if fewer < more { only_shrinks(points, fewer, more - 1) }
@@ -109,4 +111,17 @@ pub proof fn stays_removed(points: [Point], count: Int, later: Int) {
   claim not left_after(points, later).has(next_vertex(points, count))
 
   only_shrinks(points, count + 1, later)
+}
+
+pub proof fn was_removed(points: [Point], count: Int, vertex: Int) {
+  require 0 <= count <= max(points.size - 2, 0), 0 <= vertex < points.size
+  decreases count
+  claim left_after(points, count).has(vertex)
+    != any earlier in 0..count { next_vertex(points, earlier) == vertex }
+
+  if count > 0 {
+    was_removed(points, count - 1, vertex)
+  } else {
+    prove left_after(points, 0)[vertex] == vertex
+  }
 }

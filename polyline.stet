@@ -101,6 +101,11 @@ pub fn RankedLine.indices_by_tolerance(self, tolerance: Tolerance) -> List<Size>
     (count < @points.size - result.size) == (model.next_area(@positions, count) < tolerance)
   }
 
+  claim every index, area in @effective_areas() { result.has(index) == (area >= tolerance) } by {
+    model.was_removed(@positions, @points.size - result.size, index)
+    model.was_removed(@positions, @removals.size, index)
+  }
+
   prove every later in 0..@removals.size {
     every earlier in 0..later { @removals[earlier].area <= @removals[later].area }
   }

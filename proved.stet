@@ -1,0 +1,43 @@
+// The rules that a user relies on, whichever vertices are chosen. They're worded without the slow
+// way, so a mistake in model.stet can't hide a breach of them.
+
+import ./polyline { RankedLine, Tolerance }
+
+pub type Detail = budget(Int) | tolerance(Tolerance)
+
+fn kept(line: RankedLine<Int>, detail: Detail) -> List<Size> {
+  match detail {
+    :budget(budget) => line.indices_by_budget(budget)
+    :tolerance(tolerance) => line.indices_by_tolerance(tolerance)
+  }
+}
+
+pub proof fn keeps_endpoints_and_order(line: RankedLine<Int>, detail: Detail) {
+  spec indices = kept(line, detail)
+  claim line.points.is_empty() or (indices.first() == 0 and indices.last() == line.points.size - 1)
+  claim every at in 1..indices.size { indices[at - 1] < indices[at] }
+}
+
+// This holds even if one result is by a budget and the other by a tolerance.
+pub proof fn coarser_is_in_finer(line: RankedLine<Int>, one: Detail, other: Detail) {
+  spec coarse = kept(line, one)
+  spec fine = kept(line, other)
+  claim if coarse.size <= fine.size {
+    every index in coarse { fine.has(index) }
+  }
+}
+
+pub proof fn larger_tolerance_is_coarser(
+  line: RankedLine<Int>,
+  small: Tolerance,
+  large: Tolerance,
+) {
+  require small <= large
+  claim line.indices_by_tolerance(large).size <= line.indices_by_tolerance(small).size
+}
+
+// A generic function is only proved for the types and closures that something gives it. These
+// points can have any coordinates.
+pub fn effective_areas_of(points: [(F64, F64)]) -> List<F64> {
+  polyline.rank(points, point => point).effective_areas()
+}
