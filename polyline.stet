@@ -10,6 +10,8 @@
 
 pub module
 
+must only panic explicitly
+
 import ./model
 import ./removal { Removal }
 import ./triangle { Point }

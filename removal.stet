@@ -2,7 +2,7 @@
 // left. It takes n log n time, and doesn't need to know anything about the user's point type.
 
 import ./model
-import ./tournament { Tournament }
+import ./tournament { Area, Tournament }
 import ./triangle { Point }
 
 // A vertex that was removed, and its effective area. That's the area of its triangle at the time,
@@ -16,6 +16,7 @@ data Link { before: Size, after: Size }
 // triangles tie, the earliest in the line goes first. The points have to be finite.
 pub fn remove_all(points: [Point]) -> List<Removal> {
   claim follows_model(points, result) and result.size == max(points.size - 2, 0)
+  claim terminates
 
   last = points.size - 1
   var links =
@@ -93,8 +94,12 @@ fn remove(
   tournament.remove(vertex)
 }
 
-fn area_at(points: [Point], links: [Link], vertex: Size) -> F64 {
-  triangle.area(points[links[vertex].before], points[vertex], points[links[vertex].after])
+fn area_at(points: [Point], links: [Link], vertex: Size) -> Area {
+  proved require vertex < links.size == points.size
+  proved require links[vertex].before < points.size and links[vertex].after < points.size
+
+  area = triangle.area(points[links[vertex].before], points[vertex], points[links[vertex].after])
+  Area.of(area) else panic("a triangle with finite corners has an area")
 }
 
 // Whether these are the slow way's first removals.
