@@ -96,6 +96,7 @@ pub proof fn are_left(points: [Point], count: Int, vertices: [Int]) {
   if count < inner { are_left(points, count + 1, vertices[1..]) }
 }
 
+// More removals never bring a vertex back.
 pub proof fn only_shrinks(points: [Point], fewer: Int, more: Int) {
   require 0 <= fewer <= more <= max(points.size - 2, 0)
   decreases more
@@ -109,19 +110,14 @@ pub proof fn only_shrinks(points: [Point], fewer: Int, more: Int) {
 pub proof fn stays_removed(points: [Point], count: Int, later: Int) {
   require 0 <= count < later <= points.size - 2
   claim not left_after(points, later).has(next_vertex(points, count))
-
-  only_shrinks(points, count + 1, later)
 }
 
+// A vertex is either left or was removed, and not both.
 pub proof fn was_removed(points: [Point], count: Int, vertex: Int) {
   require 0 <= count <= max(points.size - 2, 0), 0 <= vertex < points.size
   decreases count
   claim left_after(points, count).has(vertex)
     != any earlier in 0..count { next_vertex(points, earlier) == vertex }
 
-  if count > 0 {
-    was_removed(points, count - 1, vertex)
-  } else {
-    prove left_after(points, 0)[vertex] == vertex
-  }
+  if count > 0 { was_removed(points, count - 1, vertex) }
 }

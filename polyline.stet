@@ -104,7 +104,6 @@ pub fn RankedLine.indices_by_tolerance(self, tolerance: Tolerance) -> List<Size>
   }
 
   claim every index, area in @effective_areas() { result.has(index) == (area >= tolerance) } by {
-    model.was_removed(@positions, @points.size - result.size, index)
     model.was_removed(@positions, @removals.size, index)
   }
 
@@ -127,13 +126,6 @@ pub fn RankedLine.effective_areas(self) -> List<F64> {
 
   var areas = List.filled(@points.size, F64.infinity())
   for count, removal in @removals {
-    invariant areas.size == @points.size
-    invariant areas.is_empty()
-      or (areas[0] == F64.infinity() and areas[areas.size - 1] == F64.infinity())
-    invariant every earlier in 0..count {
-      areas[@removals[earlier].vertex] == @removals[earlier].area
-    }
-
     prove every earlier in 0..count { @removals[earlier].vertex != removal.vertex } by {
       model.stays_removed(@positions, earlier, count)
     }

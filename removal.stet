@@ -23,7 +23,6 @@ pub fn remove_all(points: [Point]) -> List<Removal> {
     List.filled_by(points.size, i => Link { before: max(i - 1, 0), after: min(i + 1, last) })
   var tournament = Tournament.new(points.size)
   for vertex in 1..last {
-    invariant tournament.size == points.size
     invariant every other in 0..points.size { tournament.has(other) == (0 < other < vertex) }
     invariant every other in 1..vertex {
       tournament.area(other) == triangle.area(points[other - 1], points[other], points[other + 1])
@@ -34,6 +33,7 @@ pub fn remove_all(points: [Point]) -> List<Removal> {
 
   var removals = List<Removal>(), effective_area = 0.0
   while tournament.winner() is some(smallest) {
+    // The removals so far are the slow way's, and the links and the tournament describe its line.
     invariant follows_model(points, removals)
     invariant are_linked(points.size, links, model.left_after(points, removals.size))
     invariant are_competing(points, tournament, model.left_after(points, removals.size))
@@ -45,8 +45,6 @@ pub fn remove_all(points: [Point]) -> List<Removal> {
     spec at = left.find(smallest.vertex) else 0
     prove 1 <= at < left.size - 1 and left[at] == smallest.vertex
     proof model.finds_smallest(points, left, left.size - 1, at)
-    prove model.left_after(points, removals.size + 1) == left.without(at)
-    prove model.next_vertex(points, removals.size) == smallest.vertex
 
     effective_area = max(effective_area, smallest.area)
     prove effective_area == model.next_area(points, removals.size)
@@ -54,14 +52,11 @@ pub fn remove_all(points: [Point]) -> List<Removal> {
     remove(points, edit links, edit tournament, smallest.vertex, proof_only(left), proof_only(at))
   }
 
-  prove if removals.size < points.size - 2 {
-    tournament.has(model.left_after(points, removals.size)[1])
-  }
-
   removals
 }
 
-// Joins a vertex's neighbours to each other, and measures their new triangles.
+// Joins a vertex's neighbours to each other, and measures their new triangles. For the proof,
+// `left` is the line before the removal, and `at` is the vertex's position in it.
 fn remove(
   points: [Point],
   edit links: [Link],
@@ -86,7 +81,6 @@ fn remove(
   }
 
   prove model.is_simplification(points.size, rest)
-  prove are_linked(points.size, links, rest)
   if before > 0 { tournament.put(before, area_at(points, links, before)) }
   if after < points.size - 1 { tournament.put(after, area_at(points, links, after)) }
 

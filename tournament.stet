@@ -80,14 +80,6 @@ fn Tournament.replay(edit self, vertex: Size, entry: Entry) {
   var at = @size + vertex
   @nodes[at] = entry
   while at > 1 {
-    invariant 1 <= at < 2 * @size and @nodes.size == 2 * @size
-    invariant every other in 0..@size {
-      identical(
-        @nodes[@size + other],
-        if other == vertex { entry } else { (old @nodes)[@size + other] },
-      )
-    }
-
     invariant every other in 1..@size { other == at / 2 or is_played(@nodes, other) }
 
     at /= 2
@@ -131,10 +123,7 @@ proof fn nothing_beats_root(tournament: Tournament, at: Int) {
   require 1 <= at < tournament.nodes.size
   claim not beats(tournament.nodes[at], tournament.nodes[1])
 
-  if at > 1 {
-    nothing_beats_root(tournament, at / 2)
-    prove is_played(tournament.nodes, at / 2)
-  }
+  if at > 1 { nothing_beats_root(tournament, at / 2) }
 }
 
 // Each node holds some vertex's entry, or else `absent`.
@@ -149,9 +138,5 @@ proof fn is_some_leaf(tournament: Tournament, at: Int) {
   if at < tournament.size {
     is_some_leaf(tournament, 2 * at)
     is_some_leaf(tournament, 2 * at + 1)
-    prove is_played(tournament.nodes, at)
-  } else {
-    spec vertex = at - tournament.size
-    prove identical(tournament.nodes[tournament.size + vertex], entry)
   }
 }
