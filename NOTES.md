@@ -16,3 +16,10 @@
 6. A coordinate that isn't finite is refused, and I'm told which point has it. Any other line is
    ranked.
 7. A long line doesn't keep me waiting: ranking takes n log n time, and a query works out no areas.
+
+## Other rules
+- A negative tolerance keeps every point. An infinite one keeps the endpoints, and any vertex whose
+  area is too large for an F64.
+- An area too small for an F64 counts as 0.
+- An empty line gives an empty result, and a line of one point gives that point once.
+- A repeated point is a vertex like any other. Its triangle has no area, so it's among the first to go.

@@ -50,3 +50,22 @@ vertex's effective area if that's larger.
 - Ranking takes n log n time, and the ranks take 16 bytes a point. A query works out no areas, and
   its time depends on how many points it returns. On a million points, ranking took 0.6 s, and a
   query for 500 of them took about 3 µs.
+
+## What's proved, and what's tested
+These are proved for lines of any length. The package is generic, and its proofs are checked for a
+few point types and coordinate functions, which allow any coordinates.
+- Every result has both endpoints, and only the line's own points, in order and once each.
+- A budget gets exactly that many points, but no fewer than the endpoints and no more than the line.
+- A tolerance keeps exactly the points whose effective area is at least that, so a larger one never
+  keeps more.
+- Of any two results from one line, the one with fewer points is contained in the other.
+- Every result and every effective area is the one that the slow way in model.stet gives, by
+  measuring all the triangles again for each removal. Both sides measure a triangle with the same
+  function, and that function is only tested.
+- `rank` fails exactly when a coordinate isn't finite, and names the first such point.
+- The removals come to an end, and no index or sum in the package can panic.
+
+These are only tested:
+- A triangle's area. It's compared with exact integer arithmetic, on its own and through a second
+  slow way, in slow.tests. That it's never NaN is also checked on every call, and a NaN would panic.
+- The speed. test/scale.stet times lines of a million points, in four shapes.
