@@ -18,7 +18,7 @@ import ./triangle { Point }
 
 // A line's points, with the order in which simplifying removes them. `positions` is their
 // coordinates, which only the claims need, so it takes no memory.
-pub type RankedLine<P: Owned> {
+pub type RankedLine<P> {
   pub readonly points: List<P>,
   positions: ProofOnly<List<Point>>,
   removals: List<Removal>,
@@ -42,7 +42,7 @@ NotFinite is Shown {
 // Ranks a line's vertices, in n log n time. `coordinates` gives a point's x and y on a flat plane,
 // and is called once for each point. Of vertices whose triangles tie, the earliest is removed
 // first.
-pub fn rank<P: Owned>(take points: List<P>, coordinates: fn(P) -> (F64, F64)) -> RankedLine<P>
+pub fn rank<P>(take points: List<P>, coordinates: fn(P) -> (F64, F64)) -> RankedLine<P>
     fails NotFinite {
   claim fails == any point in old points { not is_finite(coordinates(point)) }
   claim if fails NotFinite { index } {
@@ -70,7 +70,7 @@ pub fn rank<P: Owned>(take points: List<P>, coordinates: fn(P) -> (F64, F64)) ->
 
 // Returns the line simplified to `budget` points, or all of it if it has no more than that. Both
 // endpoints are kept even if the budget is under two.
-pub fn RankedLine.by_budget<P: Owned + Copy>(self, budget: Int) -> List<P> {
+pub fn RankedLine.by_budget<P: Copy>(self, budget: Int) -> List<P> {
   claim identical(result, @indices_by_budget(budget).map(index => @points[index]))
 
   @indices_by_budget(budget).map(index => @points[index])
@@ -87,7 +87,7 @@ pub fn RankedLine.indices_by_budget(self, budget: Int) -> List<Size> {
 
 // Returns the line without the vertices whose effective area is below `tolerance`. A tolerance of 0
 // keeps every point. For drawing, the area that one pixel covers is a good start.
-pub fn RankedLine.by_tolerance<P: Owned + Copy>(self, tolerance: Tolerance) -> List<P> {
+pub fn RankedLine.by_tolerance<P: Copy>(self, tolerance: Tolerance) -> List<P> {
   claim identical(result, @indices_by_tolerance(tolerance).map(index => @points[index]))
 
   @indices_by_tolerance(tolerance).map(index => @points[index])

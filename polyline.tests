@@ -138,3 +138,19 @@ test "every tolerance matches the slow way" (cells: List<(Cell, Cell)>) {
     expect line.by_tolerance(tolerance) == left.map(index => spots[index])
   }
 }
+
+data Marker { label: Str, height: F64 }
+
+test "a point may borrow from the text that it was read from" {
+  text = "low high mid low"
+  markers = text.words().map(word => Marker { label: word, height: F64(word.size) })
+  line = rank(markers, marker => (marker.height, marker.height * marker.height))
+  expect line.by_budget(2).map(marker => marker.label) == ["low", "low"]
+}
+
+unique type Beacon { x: F64, y: F64 }
+
+test "points that can't be copied are simplified by their indices" {
+  line = rank(hill.map(((x, y)) => Beacon { x, y }), beacon => (beacon.x, beacon.y))
+  expect line.indices_by_budget(3) == [0, 2, 4]
+}
