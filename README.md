@@ -48,8 +48,8 @@ vertex's effective area if that's larger.
 - Coordinates are on a flat plane, so project longitudes and latitudes first.
 - Areas are rounded as F64 arithmetic rounds them. Those too large for an F64 are infinite, and tie.
 - Ranking takes n log n time, and the ranks take 16 bytes a point. A query works out no areas, and
-  its time depends on how many points it returns. On a million points, ranking took 0.6 s, and a
-  query for 500 of them took about 3 µs.
+  its time depends on how many points it returns. On a million points, ranking took under a second,
+  and a query for 500 of them took about 5 µs.
 
 ## What's proved, and what's tested
 These are proved for lines of any length. The package is generic, and its proofs are checked for a
