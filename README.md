@@ -46,7 +46,9 @@ vertex's effective area if that's larger.
 - Every result keeps both endpoints and the original order, and a coarser one is contained in a finer
   one. A simplified line may cross itself.
 - Coordinates are on a flat plane, so project longitudes and latitudes first.
-- Areas are rounded as F64 arithmetic rounds them. Those too large for an F64 are infinite, and tie.
+- A triangle's area is the F64 that's nearest to its true area, whatever the sizes and the order of
+  its corners. So it's off by at most one part in 2^53, or below 2.3e-308, by half of 5e-324. An area
+  that's too large for an F64 is infinite. Areas that round to the same F64 tie.
 - Ranking takes n log n time, and the ranks take 16 bytes a point. A query works out no areas, and
   its time depends on how many points it returns. On a million points, ranking took under a second,
   and a query for 500 of them took about 5 µs.

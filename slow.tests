@@ -1,5 +1,7 @@
 // The slow way, written from SPEC.md, for the other tests to compare with. It uses none of the
-// package's code, and its coordinates are whole numbers, so that its areas are exact.
+// package's code, and it works in whole numbers, so that its areas are exact.
+
+import big { Integer }
 
 pub data Spot { x: Int, y: Int }
 
@@ -28,4 +30,18 @@ pub fn stages(spots: [Spot]) -> List<Stage> {
 fn doubled_area(spots: [Spot], left: [Size], at: Int) -> Int {
   (a, b, c) = (spots[left[at - 1]], spots[left[at]], spots[left[at + 1]])
   (a.x * (b.y - c.y) + b.x * (c.y - a.y) + c.x * (a.y - b.y)).abs()
+}
+
+// The F64 that's nearest to a triangle's true area. It counts in units of 2^-1074, of which every
+// F64 is a whole number, and rounds once, at the end.
+pub fn nearest_area(a: (F64, F64), b: (F64, F64), c: (F64, F64)) -> F64 {
+  left = units(b.0).sub(units(a.0)).mul(units(c.1).sub(units(a.1)))
+  right = units(b.1).sub(units(a.1)).mul(units(c.0).sub(units(a.0)))
+  left.sub(right).abs().divide_to_float(Integer.from_int(2).shl(2 * 1074)) else F64.infinity()
+}
+
+fn units(x: F64) -> Integer {
+  (fraction, exponent) = x.frexp()
+  whole = Integer.from_float(fraction.ldexp(53)) else panic("the coordinate is finite")
+  whole.shl(exponent + 1074).shr(53)
 }

@@ -1,3 +1,6 @@
+import random { Rng }
+import ./slow
+
 fn at(x: F64, y: F64) -> Point { Point { x, y } }
 
 const largest = F64.max_value()
@@ -48,4 +51,111 @@ test "the area is the shoelace formula's, at any scale" (xs: [i16; 3], ys: [i16;
   shift = each(3 * Int(zoom) - 250, 500)
   corners = List.filled_by(3, i => at(F64(xs[i]).ldexp(shift), F64(ys[i]).ldexp(shift)))
   expect area(corners[0], corners[1], corners[2]) == F64(doubled.abs()).ldexp(2 * shift - 1)
+}
+
+// Expects this area of the slow way, and of the real one with the corners in every order.
+fn expect_area(a: Point, b: Point, c: Point, expected: F64) {
+  expect slow_area(a, b, c) == expected
+  expect_nearest(a, b, c)
+}
+
+fn expect_nearest(a: Point, b: Point, c: Point) {
+  nearest = slow_area(a, b, c)
+  for (first, second, third) in [(a, b, c), (a, c, b), (b, a, c), (b, c, a), (c, a, b), (c, b, a)] {
+    expect area(first, second, third).bits() == nearest.bits()
+  }
+}
+
+fn slow_area(a: Point, b: Point, c: Point) -> F64 {
+  slow.nearest_area((a.x, a.y), (b.x, b.y), (c.x, c.y))
+}
+
+test "a far corner doesn't swallow the two near ones" {
+  expect_area(at(1e17, 1e17), at(0.0, 1.0), at(1.0, 0.0), 1e17)
+  expect_area(at(1e200, 1e200), at(0.0, 1e150), at(1e150, 0.0), F64.infinity())
+  expect_area(at(-largest, -largest), at(0.0, 5e-324), at(largest, largest), largest * 5e-324)
+}
+
+test "an area halfway between two F64s goes to the even one, unless anything tips it" {
+  // The area is 2^53 + odd + nudge, where F64s are 2 apart.
+  base = 1.0.ldexp(53)
+  tiny = 1.0.ldexp(each(-10, -60, -120, -300, -1000))
+  for (odd, nudge, rounded) in [
+    (1.0, 0.0, 0.0),
+    (1.0, tiny, 2.0),
+    (1.0, -tiny, 0.0),
+    (3.0, 0.0, 4.0),
+    (3.0, tiny, 4.0),
+    (3.0, -tiny, 2.0),
+  ] {
+    expect_area(at(-odd, 0.0), at(base, -nudge), at(2.0 - odd, 2.0), base + rounded)
+  }
+}
+
+test "an area is only infinite once it rounds past the largest F64" {
+  half_step = 1.0.ldexp(970)
+  expect_area(at(-half_step.nextafter(0.0), 0.0), at(largest, 0.0), at(0.0, 2.0), largest)
+  expect_area(at(-half_step, 0.0), at(largest, 0.0), at(0.0, 2.0), F64.infinity())
+}
+
+test "an area is only 0 once it rounds below the smallest F64" {
+  expect_area(at(0.0, 0.0), at(5e-324, 0.0), at(0.0, 5e-324), 0.0)
+  expect_area(at(0.0, 0.0), at(5e-324, 0.0), at(0.0, 1.0), 0.0)
+  expect_area(at(0.0, 0.0), at(5e-324, 0.0), at(0.0, 1.0.nextafter(2.0)), 5e-324)
+  expect_area(at(0.0, 0.0), at(5e-324, 0.0), at(0.0, 3.0.nextafter(0.0)), 5e-324)
+  expect_area(at(0.0, 0.0), at(5e-324, 0.0), at(0.0, 3.0), 1e-323)
+}
+
+test "the area is the nearest F64, for any finite corners" (a: Point, b: Point, c: Point) {
+  if a.is_finite() and b.is_finite() and c.is_finite() { expect_nearest(a, b, c) }
+}
+
+// Random triangles hardly ever round badly, so these are the kinds that do. In a `sliver`, a corner
+// is on the line of the other two, but for rounding. `short_digits` often puts an area exactly
+// halfway between two F64s, and `sparse_digits` puts it just beside there.
+type Kind = mixed_sizes | sliver | far_away | short_digits | sparse_digits
+
+// How far apart the coordinates' exponents may be.
+const spreads = [0, 3, 30, 120, 1000]
+
+fn random_number(edit rng: Rng, kind: Kind, spread: Int) -> F64 {
+  if rng.chance(0.05) { return 0.0 }
+  fraction = match kind {
+    :mixed_sizes | :sliver | :far_away => rng.float()
+    :short_digits => F64(rng.below(1 << 28)).ldexp(-28)
+    :sparse_digits => 0.5 + F64(rng.between(-1, 1)).ldexp(-rng.between(2, 53))
+  }
+
+  (if rng.chance(0.5) { fraction } else { -fraction }).ldexp(-rng.between(0, spread))
+}
+
+fn random_triangle(edit rng: Rng, kind: Kind) -> List<Point> {
+  spread = spreads[rng.below(spreads.size)]
+  var corners = List.filled_by(3, _ => {
+    at(random_number(edit rng, kind, spread), random_number(edit rng, kind, spread))
+  })
+
+  (a, b) = (corners[0], corners[1])
+  if kind is :sliver {
+    along = rng.float().ldexp(-rng.between(0, 60) * rng.below(2))
+    corners[2] = at(a.x + along * (b.x - a.x), a.y + along * (b.y - a.y))
+  } else if kind is :far_away {
+    zoom = -rng.between(1, 53)
+    corners = corners.map(corner => at(0.7 + corner.x.ldexp(zoom), corner.y.ldexp(zoom) - 0.3))
+  }
+
+  // Half of them are of an everyday size. The others reach both ends of an F64's range.
+  reach = if rng.chance(0.5) { 40 } else { 1022 }
+  (x_zoom, y_zoom) = (rng.between(-reach, reach), rng.between(-reach, reach))
+  corners.map(corner => at(corner.x.ldexp(x_zoom), corner.y.ldexp(y_zoom)))
+}
+
+test "the area is the nearest F64, for triangles that are hard to round" (seed: u32) {
+  var rng = random.new(seed)
+  for kind in Kind.all {
+    for _ in 0..20 {
+      corners = random_triangle(edit rng, kind)
+      expect_nearest(corners[0], corners[1], corners[2])
+    }
+  }
 }
