@@ -12,6 +12,64 @@ pub fn area(a: Point, b: Point, c: Point) -> F64 {
   // It's never NaN. The prover doesn't follow floats as large as these can be.
   tested claim if a.is_finite() and b.is_finite() and c.is_finite() { result >= 0.0 }
 
-  // This is the shoelace formula, multiplied out, since a difference of coordinates would round.
+  quick_area(a, b, c) else exact_area(a, b, c)
+}
+
+// This is the shoelace formula, multiplied out, since a difference of coordinates would round.
+fn exact_area(a: Point, b: Point, c: Point) -> F64 {
   exact.half_dot([a.x, b.x, c.x, -a.x, -b.x, -c.x], [b.y, c.y, a.y, c.y, a.y, b.y])
+}
+
+// Works out the area to about twice an F64's precision, and returns it only if that leaves no doubt
+// about how the true area rounds. That's nearly always, and it's several times as fast.
+fn quick_area(a: Point, b: Point, c: Point) -> F64? {
+  if not (a.is_moderate() and b.is_moderate() and c.is_moderate()) { return none }
+
+  (ux, uy) = (difference(a.x, b.x), difference(a.y, b.y))
+  (vx, vy) = (difference(c.x, b.x), difference(c.y, b.y))
+  (left, right) = (product(ux.rounded, vy.rounded), product(uy.rounded, vx.rounded))
+  cross = difference(left.rounded, right.rounded)
+
+  // These are what `cross.rounded` lacks, but for the products of two errors.
+  corrections = [
+    cross.error,
+    left.error - right.error,
+    ux.rounded * vy.error,
+    ux.error * vy.rounded,
+    -uy.rounded * vx.error,
+    -uy.error * vx.rounded,
+  ]
+
+  var correction = 0.0, magnitude = 0.0
+  for term in corrections {
+    correction += term
+    magnitude += term.abs()
+  }
+
+  // Each of these can be off by 2^-53 of `magnitude`: the terms, the products that were left out,
+  // the five additions, and adding the doubt itself. That makes 8, and this allows for 32.
+  doubt = magnitude * 1.0.ldexp(-48)
+  low = cross.rounded + (correction - doubt)
+  high = cross.rounded + (correction + doubt)
+  if low == high { low.abs() / 2.0 } else { none }
+}
+
+// With coordinates like these, nothing in `quick_area` can overflow or underflow.
+fn Point.is_moderate(self) -> Bool { is_moderate(@x) and is_moderate(@y) }
+
+fn is_moderate(x: F64) -> Bool { 1e-100 <= x.abs() <= 1e100 or x == 0.0 }
+
+// An operation's true result is exactly rounded + error.
+data Split { rounded: F64, error: F64 }
+
+// This is Knuth's TwoSum.
+fn difference(a: F64, b: F64) -> Split {
+  rounded = a - b
+  taken = a - rounded
+  Split { rounded, error: (a - (rounded + taken)) + (taken - b) }
+}
+
+fn product(a: F64, b: F64) -> Split {
+  rounded = a * b
+  Split { rounded, error: a.mul_add(b, -rounded) }
 }

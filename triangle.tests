@@ -63,6 +63,9 @@ fn expect_nearest(a: Point, b: Point, c: Point) {
   nearest = slow_area(a, b, c)
   for (first, second, third) in [(a, b, c), (a, c, b), (b, a, c), (b, c, a), (c, a, b), (c, b, a)] {
     expect area(first, second, third).bits() == nearest.bits()
+
+    // Most of these never get past `quick_area`.
+    expect exact_area(first, second, third).bits() == nearest.bits()
   }
 }
 
@@ -96,6 +99,12 @@ test "an area is only infinite once it rounds past the largest F64" {
   half_step = 1.0.ldexp(970)
   expect_area(at(-half_step.nextafter(0.0), 0.0), at(largest, 0.0), at(0.0, 2.0), largest)
   expect_area(at(-half_step, 0.0), at(largest, 0.0), at(0.0, 2.0), F64.infinity())
+}
+
+test "an area is finite even if twice that just rounds to infinity" {
+  far = 1.0.ldexp(512)
+  b = at((-3.0).ldexp(456), (-1.0).ldexp(457))
+  expect_area(at(far.nextafter(0.0), b.y), b, at(b.x, far), 1.0.ldexp(1023))
 }
 
 test "an area is only 0 once it rounds below the smallest F64" {
@@ -157,5 +166,17 @@ test "the area is the nearest F64, for triangles that are hard to round" (seed: 
       corners = random_triangle(edit rng, kind)
       expect_nearest(corners[0], corners[1], corners[2])
     }
+  }
+}
+
+test "the quick way answers for everyday triangles" {
+  var rng = random.new(1)
+  for i in 0..200 {
+    corners = List.filled_by(3, _ => at(rng.normal(), rng.normal()))
+    expect quick_area(corners[0], corners[1], corners[2]) is not none
+
+    // This one is flat, and its sides' products round.
+    step = F64(i) / 10.0
+    expect quick_area(at(0.0, 0.0), at(step, step), at(step + 0.1, step + 0.1)) == 0.0
   }
 }
