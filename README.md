@@ -64,10 +64,11 @@ few point types and coordinate functions, which allow any coordinates.
 - Every result and every effective area is the one that the slow way in model.stet gives, by
   measuring all the triangles again for each removal. Both sides measure a triangle with the same
   function, and that function is only tested.
+- No area is NaN or negative.
 - `rank` fails exactly when a coordinate isn't finite, and names the first such point.
 - The removals come to an end, and no index or sum in the package can panic.
 
 These are only tested:
-- A triangle's area. It's compared with exact integer arithmetic, on its own and through a second
-  slow way, in slow.tests. That it's never NaN is also checked on every call, and a NaN would panic.
+- That a triangle's area is the nearest F64. It's compared with exact integer arithmetic, on its own
+  and through a second slow way, in slow.tests.
 - The speed. test/scale.stet times lines of a million points, in four shapes.

@@ -25,6 +25,7 @@ type HeadExponent = Int where -2300 <= it <= 2300
 // Returns the F64 that's nearest to |x₁y₁ + … + x₆y₆| / 2, for finite numbers. A tie goes to the
 // even one, and what's too large is infinite, as in any F64 operation.
 pub fn half_dot(xs: [F64; 6], ys: [F64; 6]) -> F64 {
+  claim result >= 0.0
   claim never panics
   claim terminates
 
@@ -102,6 +103,8 @@ fn Product.digit_at(self, exponent: HeadExponent) -> Digit {
 }
 
 fn rounded_half(head: Head) -> F64 {
+  claim result >= 0.0
+
   if head.high == 0 { return 0.0 }
 
   // An F64 has 53 bits, but none that counts less than 2^-1074.
@@ -115,5 +118,16 @@ fn rounded_half(head: Head) -> F64 {
   half = i128(1) << (dropped - 1)
   rest = bits & (2 * half - 1)
   rounds_up = rest > half or (rest == half and (head.has_more or kept % 2 == 1))
-  F64(kept + Int(rounds_up)).ldexp(exponent + dropped)
+
+  // The significand's top bit adds one to the exponent field. That's also right for a subnormal,
+  // which lacks that bit, and for a significand that has rounded up to the next power of two.
+  exponent_field = u64(exponent + dropped + 1074)
+  from_bits_or_infinity((exponent_field << 52) + u64(kept) + u64(Int(rounds_up)))
+}
+
+// `ldexp` would be shorter, but the prover couldn't tell that its result isn't NaN.
+fn from_bits_or_infinity(bits: u64) -> F64 {
+  claim result >= 0.0
+
+  if bits < 0x7ff << 52 { F64.from_bits(bits) } else { F64.infinity() }
 }

@@ -92,8 +92,7 @@ fn area_at(points: [Point], links: [Link], vertex: Size) -> Area {
   proved require vertex < links.size == points.size
   proved require links[vertex].before < points.size and links[vertex].after < points.size
 
-  area = triangle.area(points[links[vertex].before], points[vertex], points[links[vertex].after])
-  Area.of(area) else panic("a triangle with finite corners has an area")
+  triangle.area(points[links[vertex].before], points[vertex], points[links[vertex].after])
 }
 
 // Whether these are the slow way's first removals.

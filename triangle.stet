@@ -9,8 +9,7 @@ pub fn Point.is_finite(self) -> Bool { @x.is_finite() and @y.is_finite() }
 // Returns the F64 that's nearest to the true area, for any finite corners, in any order. So it's
 // infinite exactly when the area is too large for an F64.
 pub fn area(a: Point, b: Point, c: Point) -> F64 {
-  // It's never NaN. The prover doesn't follow floats as large as these can be.
-  tested claim if a.is_finite() and b.is_finite() and c.is_finite() { result >= 0.0 }
+  claim result >= 0.0  // So it's never NaN.
 
   quick_area(a, b, c) else exact_area(a, b, c)
 }
