@@ -1,3 +1,4 @@
+import random
 import ./slow { Cell, Spot }
 
 data Town { name: Text, east: F64, north: F64 }
@@ -137,6 +138,47 @@ test "every tolerance matches the slow way" (cells: List<(Cell, Cell)>) {
     expect line.indices_by_tolerance(tolerance) == left
     expect line.by_tolerance(tolerance) == left.map(index => spots[index])
   }
+}
+
+test "a far point doesn't hide its neighbour's area, in either direction" {
+  (pairs, area) = each(
+    ([(1e17, 1e17), (0.0, 1.0), (1.0, 0.0)], 1e17),
+    ([(1e200, 1e200), (0.0, 1e150), (1e150, 0.0)], F64.infinity()),
+  )
+
+  line = rank_pairs(each(copy pairs[..], pairs.reversed()))
+  expect line.effective_areas() == [F64.infinity(), area, F64.infinity()]
+  expect line.indices_by_tolerance(area) == [0, 1, 2]
+}
+
+fn expect_slow_results(pairs: [(F64, F64)]) {
+  line = rank_pairs(pairs)
+  areas = line.effective_areas()
+  stages = slow.float_stages(pairs)
+  for stage in stages {
+    expect areas[stage.removed] == stage.area
+    expect line.indices_by_budget(stage.left.size) == stage.left
+    for tolerance in [stage.area, stage.area.nextafter(F64.infinity())] {
+      dropped = stages.count(other => other.area < tolerance)
+      expect line.by_tolerance(tolerance) == line.by_budget(pairs.size - dropped)
+    }
+  }
+}
+
+test "any finite floats match the slow way" (pairs: List<(F64, F64)>) {
+  expect_slow_results(pairs.filter(((x, y)) => x.is_finite() and y.is_finite()))
+}
+
+test "points of mixed sizes match the slow way" (seed: u32) {
+  // Each point is beside the same slanting line, so that its triangles' products nearly cancel.
+  var rng = random.new(seed), pairs = List<(F64, F64)>()
+  reach = each(20, 1000)
+  for _ in 0..12 {
+    x = rng.normal().ldexp(rng.between(-reach, reach))
+    pairs.push((x, x / 3.0 + rng.normal()))
+  }
+
+  expect_slow_results(pairs)
 }
 
 data Marker { label: Str, height: F64 }

@@ -12,23 +12,30 @@ pub type Cell = Int where -3 <= it <= 3
 pub data Stage { left: List<Size>, removed: Size, area: F64 }
 
 pub fn stages(spots: [Spot]) -> List<Stage> {
-  var left = List<Size>.filled_by(spots.size, i => i), stages = List<Stage>(), recorded = 0
+  stages_by(spots, (a, b, c) => F64(doubled_area(a, b, c)) / 2.0)
+}
+
+// The same, for any finite coordinates.
+pub fn float_stages(pairs: [(F64, F64)]) -> List<Stage> { stages_by(pairs, nearest_area) }
+
+fn stages_by<P>(points: [P], area_of: fn(P, P, P) -> F64) -> List<Stage> {
+  var left = List<Size>.filled_by(points.size, i => i), stages = List<Stage>(), recorded = 0.0
   while left.size > 2 {
-    var best = 1
-    for at in 2..left.size - 1 {
-      if doubled_area(spots, left, at) < doubled_area(spots, left, best) { best = at }
+    var best = 1, smallest = F64.infinity()
+    for at in 1..left.size - 1 {
+      area = area_of(points[left[at - 1]], points[left[at]], points[left[at + 1]])
+      if area < smallest { (best, smallest) = (at, area) }
     }
 
-    recorded = max(recorded, doubled_area(spots, left, best))
+    recorded = max(recorded, smallest)
     removed = left.remove(best)
-    stages.push(Stage { left, removed, area: F64(recorded) / 2.0 })
+    stages.push(Stage { left, removed, area: recorded })
   }
 
   stages
 }
 
-fn doubled_area(spots: [Spot], left: [Size], at: Int) -> Int {
-  (a, b, c) = (spots[left[at - 1]], spots[left[at]], spots[left[at + 1]])
+fn doubled_area(a: Spot, b: Spot, c: Spot) -> Int {
   (a.x * (b.y - c.y) + b.x * (c.y - a.y) + c.x * (a.y - b.y)).abs()
 }
 
