@@ -1,4 +1,7 @@
 import random
+import runtime
+import sim
+import tasks
 import ./slow { Cell, Spot }
 
 data Town { name: Text, east: F64, north: F64 }
@@ -111,6 +114,22 @@ test "a vertex is kept by a tolerance of exactly its effective area, and by none
 }
 
 test "NaN isn't a tolerance" { expect Tolerance.of(F64.nan()) is none }
+
+// Returns the kind of the query's panic, or none if it answers.
+fn panic_of(query: concurrent fn() -> Size) -> Text? {
+  sim.allow_panics(1)
+  _ = tasks.isolated(() => query()) catch tasks.StopReport(_) { return runtime.last_stop()?.kind }
+
+  none
+}
+
+test "a query by a NaN tolerance panics, even if the line has no area to compare it with" {
+  line = rank_pairs(hill[..each(0, 2, 5)])
+  tolerance = each(F64.nan(), F64.infinity())
+  expected: Text? = if tolerance.is_nan() { "Where" } else { none }
+  expect panic_of(() => line.by_tolerance(tolerance).size) == expected
+  expect panic_of(() => line.indices_by_tolerance(tolerance).size) == expected
+}
 
 test "a line whose areas are too large for an F64 is still ranked" {
   far = F64.max_value()
