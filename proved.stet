@@ -1,7 +1,9 @@
 // The rules that a user relies on, whichever vertices are chosen. They're worded without the slow
 // way, so a mistake in model.stet can't hide a breach of them.
 
+import cost
 import ./polyline { RankedLine, Tolerance }
+import ./triangle
 
 pub type Detail = budget(Int) | tolerance(Tolerance)
 
@@ -34,6 +36,18 @@ pub proof fn larger_tolerance_is_coarser(
 ) {
   require small <= large
   claim line.indices_by_tolerance(large).size <= line.indices_by_tolerance(small).size
+}
+
+// A query takes steps for the points that it returns, and none for the rest of the line. Copying a
+// user's point can take any time, so this is claimed here, for points that are plain numbers.
+pub fn simplified(line: RankedLine<(F64, F64)>, detail: Detail) -> List<(F64, F64)> {
+  claim cost.steps() <= polyline.query_steps(result.size) + 3 * result.size + 3
+  claim triangle.area never called
+
+  match detail {
+    :budget(budget) => line.by_budget(budget)
+    :tolerance(tolerance) => line.by_tolerance(tolerance)
+  }
 }
 
 // A generic function is only proved for the types and closures that something gives it. These

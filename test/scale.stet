@@ -30,25 +30,57 @@ fn ensure(holds: Bool, what: Str) {
   if not holds { panic("not so: {what}") }
 }
 
+// Returns a tolerance for each of the line's 1,000 coarsest results, with the number of points that
+// it keeps. Where areas tie, a tolerance can't tell their vertices apart, so results repeat.
+fn coarse_tolerances(areas: [F64]) -> List<(F64, Size)> {
+  largest = areas.sorted().last_items(1002).reversed()
+  largest[2..].map(area => (area.nextafter(F64.infinity()), largest.count(other => other > area)))
+}
+
+// Returns the quickest of three runs, so that a pause on a busy machine doesn't count.
+fn best_time(work: fn()) -> Duration {
+  var best: Duration = 24h
+  for _ in 0..3 {
+    start = Clock.monotonic()
+    work()
+    best = min(best, Clock.monotonic() - start)
+  }
+
+  best
+}
+
 fn try_shape(shape: Shape) {
   points = points_of(shape)
   start = Clock.monotonic()
   line = polyline.rank(points, point => point)
-  ranked = Clock.monotonic()
-  for budget in 2..1002 {
-    ensure(line.by_budget(budget).size == budget, "it fills the budget")
-  }
+  ranking = Clock.monotonic() - start
 
-  queried = Clock.monotonic()
-  whole = line.by_tolerance(0.0)
-  finished = Clock.monotonic()
+  budgets = best_time(() => {
+    for budget in 2..1002 {
+      ensure(line.by_budget(budget).size == budget, "it fills the budget")
+    }
+  })
+
+  coarse = coarse_tolerances(line.effective_areas())
+  tolerances = best_time(() => {
+    for (tolerance, kept) in coarse {
+      ensure(line.by_tolerance(tolerance).size == kept, "it keeps what reaches the tolerance")
+    }
+  })
+
+  whole = best_time(() => {
+    ensure(line.by_tolerance(0.0) == points, "a tolerance of 0 keeps every point")
+  })
 
   Console.print(
-    "{shape}: ranking {ranked - start}, 1,000 small queries {queried - ranked}, all the points {finished - queried}"
+    "{shape}: ranking {ranking}, 1,000 small budgets {budgets}, 1,000 large tolerances {tolerances}, all the points {whole}"
   )
-  ensure(whole == points, "a tolerance of 0 keeps every point")
-  ensure(ranked - start < 30s, "ranking is quick")
-  ensure(queried - ranked < ranked - start, "small queries are quicker than ranking")
+  ensure(ranking < 30s, "ranking is quick")
+  ensure(budgets < ranking, "small budgets are quicker than ranking")
+
+  // Each batch returns at most half as many points as the whole line has.
+  ensure(budgets < whole * 5, "a small budget doesn't read the whole line")
+  ensure(tolerances < whole * 5, "a large tolerance doesn't read the whole line")
 }
 
 fn main() {
