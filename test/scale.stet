@@ -1,16 +1,17 @@
-// Ranks lines of a million points, in the shapes that are likeliest to be slow, and prints the
-// times. Only a ranking that isn't n log n, or a query that reads the whole line, can be slow
+// Ranks lines of up to a million points, in the shapes that are likeliest to be slow, and prints
+// the times. Only a ranking that isn't n log n, or a query that reads the whole line, can be slow
 // enough to fail.
 import polyline
 import random
 
-const size = 1_000_000
-
 // In a straight line or a zigzag, every triangle ties. In a spiral they keep shrinking, so that
-// each new one beats all the earlier ones.
-type Shape = random_walk | straight | zigzag | spiral
+// each new one beats all the earlier ones. Coordinates of wildly mixed sizes make for the
+// longest exact sums.
+type Shape = random_walk | straight | zigzag | spiral | mixed_sizes
 
 fn points_of(shape: Shape) -> List<(F64, F64)> {
+  // A script isn't optimized, and those sums then take ten times as long as anything else.
+  size = if shape is :mixed_sizes { 300_000 } else { 1_000_000 }
   var rng = random.new(1), points = List<(F64, F64)>(), x = 0.0, y = 0.0
   for i in 0..size {
     (x, y) = match shape {
@@ -18,6 +19,8 @@ fn points_of(shape: Shape) -> List<(F64, F64)> {
       :straight => (F64(i), F64(i))
       :zigzag => (F64(i), F64(i % 2))
       :spiral => (F64(size - i) * (F64(i) / 100.0).cos(), F64(size - i) * (F64(i) / 100.0).sin())
+      :mixed_sizes =>
+        (rng.normal().ldexp(rng.between(-1000, 400)), rng.normal().ldexp(-1000 * (i % 2)))
     }
 
     points.push((x, y))
@@ -78,7 +81,7 @@ fn try_shape(shape: Shape) {
   ensure(ranking < 30s, "ranking is quick")
   ensure(budgets < ranking, "small budgets are quicker than ranking")
 
-  // Each batch returns at most half as many points as the whole line has.
+  // Each batch returns up to 500,000 points, so it should take about as long as the whole line.
   ensure(budgets < whole * 5, "a small budget doesn't read the whole line")
   ensure(tolerances < whole * 5, "a large tolerance doesn't read the whole line")
 }
