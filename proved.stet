@@ -41,13 +41,21 @@ pub proof fn larger_tolerance_is_coarser(
 // A query takes steps for the points that it returns, and none for the rest of the line. Copying a
 // user's point can take any time, so this is claimed here, for points that are plain numbers.
 pub fn simplified(line: RankedLine<(F64, F64)>, detail: Detail) -> List<(F64, F64)> {
-  claim cost.steps() <= polyline.query_steps(result.size) + 3 * result.size + 3
+  claim cost.steps() <= 1020 * result.size + 1200
   claim triangle.area never called
 
   match detail {
     :budget(budget) => line.by_budget(budget)
     :tolerance(tolerance) => line.by_tolerance(tolerance)
   }
+}
+
+// Ranking takes n log n steps. The limit is written out, so that no change elsewhere can raise it.
+pub fn ranked(take points: List<(F64, F64)>) -> RankedLine<(F64, F64)> {
+  spec size = old points.size
+  claim cost.steps() <= size * (4 * size.bit_width() + 4000) + 100
+
+  polyline.rank(points, point => point)
 }
 
 // A generic function is only proved for the types and closures that something gives it. These
