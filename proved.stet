@@ -38,6 +38,12 @@ pub proof fn larger_tolerance_is_coarser(
   claim line.indices_by_tolerance(large).size <= line.indices_by_tolerance(small).size
 }
 
+// Asking for full detail never loses a point, not even one that's repeated or on a straight run.
+pub proof fn no_tolerance_keeps_everything(line: RankedLine<Int>, tolerance: Tolerance) {
+  require tolerance <= 0.0
+  claim line.indices_by_tolerance(tolerance).size == line.points.size
+}
+
 // A query takes steps for the points that it returns, and none for the rest of the line. Copying a
 // user's point can take any time, so this is claimed here, for points that are plain numbers.
 pub fn simplified(line: RankedLine<(F64, F64)>, detail: Detail) -> List<(F64, F64)> {
