@@ -35,6 +35,9 @@ pub fn remove_all(points: [Point]) -> List<Removal> {
   }
 
   var removals = List<Removal>(), effective_area = 0.0
+
+  // The line keeps this list, which could be twice as large if it grew by itself.
+  removals.reserve_exact(max(points.size - 2, 0))
   while tournament.winner() is some(smallest) {
     // The removals so far are the slow way's, and the links and the tournament describe its line.
     invariant follows_model(points, removals)

@@ -1,4 +1,5 @@
 import random
+import sim
 import ./slow { Cell, Spot }
 
 // Removes the vertices of a line whose x goes up by one at each point.
@@ -58,4 +59,11 @@ test "it matches the slow way on long walks" (seed: u32, extra: u8) {
   }
 
   expect_slow_order(spots)
+}
+
+test "the ranks take 16 bytes a point, and finding them takes 48 more" {
+  // The last of these removals would just overflow a list that grew by doubling.
+  points = List.filled(4096 + 3, Point { x: 0.0, y: 0.0 })
+  bytes = sim.bytes_allocated(() => { expect remove_all(points).size == 4097 })
+  expect bytes <= (16 + 48) * points.size
 }
