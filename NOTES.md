@@ -5,6 +5,9 @@
   so a tolerance of 0 gives back the whole line, even its vertices that lie on a straight run.
 - Is a closed ring, such as an island's coast, special? SPEC.md speaks only of lines, so it isn't.
   A small budget or a large tolerance shrinks a ring to its two coinciding endpoints.
+- How exact is an area? SPEC.md doesn't say. It's the F64 nearest to the true one, and "smallest"
+  compares those. So of two triangles that differ by less than an F64 can show, the earlier goes
+  first, even if it's truly the larger.
 
 ## Rules that must always hold
 1. My line always starts and ends where it did, however little I ask for.
@@ -16,10 +19,15 @@
 6. A coordinate that isn't finite is refused, and I'm told which point has it. Any other line is
    ranked.
 7. A long line doesn't keep me waiting: ranking takes n log n time, and a query works out no areas.
+   A query that returns few points is quick, whether it's by a budget or by a tolerance.
+8. A triangle's area is the F64 nearest to its true area, however far apart its corners are and
+   whichever way I drew the line.
+9. A NaN tolerance never gets an answer.
 
 ## Other rules
 - A negative tolerance keeps every point. An infinite one keeps the endpoints, and any vertex whose
   area is too large for an F64.
-- An area too small for an F64 counts as 0.
+- An area too small for an F64 counts as 0. Otherwise only three points exactly on a line have none,
+  so points that were rounded onto a straight run usually have a tiny area, and go in order of that.
 - An empty line gives an empty result, and a line of one point gives that point once.
 - A repeated point is a vertex like any other. Its triangle has no area, so it's among the first to go.

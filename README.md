@@ -51,7 +51,7 @@ vertex's effective area if that's larger.
   that's too large for an F64 is infinite. Areas that round to the same F64 tie.
 - Ranking takes n log n time, and the ranks take 16 bytes a point. A query works out no areas, and
   its time depends on how many points it returns. On a million points, ranking took under a second,
-  and a query for 500 of them took about 5 µs.
+  or two with coordinates hundreds of powers of ten apart. A query for 500 of them took about 5 µs.
 
 ## What's proved, and what's tested
 These are proved for lines of any length. The package is generic, and its proofs are checked for a
@@ -59,16 +59,26 @@ few point types and coordinate functions, which allow any coordinates.
 - Every result has both endpoints, and only the line's own points, in order and once each.
 - A budget gets exactly that many points, but no fewer than the endpoints and no more than the line.
 - A tolerance keeps exactly the points whose effective area is at least that, so a larger one never
-  keeps more.
+  keeps more. A tolerance of 0 or less keeps them all.
 - Of any two results from one line, the one with fewer points is contained in the other.
 - Every result and every effective area is the one that the slow way in model.stet gives, by
   measuring all the triangles again for each removal. Both sides measure a triangle with the same
-  function, and that function is only tested.
+  function, whose accuracy is only tested.
 - No area is NaN or negative.
 - `rank` fails exactly when a coordinate isn't finite, and names the first such point.
 - The removals come to an end, and no index or sum in the package can panic.
+- Ranking takes n log n steps. A query by budget or by tolerance measures no triangle, and its steps
+  are limited by the number of points that it returns, however long the line is. A step is roughly
+  one pass of a loop, so this limits how the work grows, and not the time. It's proved for points
+  that are pairs of F64s, and leaves out your coordinate function and the copying of a larger point.
+
+This is checked at run time, on every call:
+- A tolerance isn't NaN. A test sees both queries panic on one.
 
 These are only tested:
-- That a triangle's area is the nearest F64. It's compared with exact integer arithmetic, on its own
-  and through a second slow way, in slow.tests.
-- The speed. test/scale.stet times lines of a million points, in four shapes.
+- That a triangle's area is the nearest F64. It's compared bit for bit with big integers, with the
+  corners in every order: on mixed sizes, slivers, ties in rounding, and both ends of an F64's range.
+  Whole lines are compared with a second slow way, in slow.tests, which shares no code with the package.
+- The time and the memory. test/scale.stet times ranking, small budgets and large tolerances on long
+  lines of five shapes, and a test counts the bytes that the ranks take.
+- The example above. test/readme.sh builds it in a new project, and checks what it prints.

@@ -118,7 +118,8 @@ pub fn RankedLine.indices_by_tolerance(self, tolerance: Tolerance) -> List<Size>
 }
 
 // Returns each point's effective area, which is the largest tolerance that keeps it. An endpoint's
-// is infinite.
+// is infinite. Each of the others is the F64 nearest to the true area of some triangle of the
+// line's points, and so is only infinite if that's too large for an F64.
 pub fn RankedLine.effective_areas(self) -> List<F64> {
   claim result.size == @points.size
   claim result.size == 0
