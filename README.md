@@ -67,10 +67,7 @@ few point types and coordinate functions, which allow any coordinates.
 - No area is NaN or negative.
 - `rank` fails exactly when a coordinate isn't finite, and names the first such point.
 - The removals come to an end, and no index or sum in the package can panic.
-- Ranking takes n log n steps. A query by budget or by tolerance measures no triangle, and its steps
-  are limited by the number of points that it returns, however long the line is. A step is roughly
-  one pass of a loop, so this limits how the work grows, and not the time. It's proved for points
-  that are pairs of F64s, and leaves out your coordinate function and the copying of a larger point.
+- A query by budget or by tolerance measures no triangle.
 
 This is checked at run time, on every call:
 - A tolerance isn't NaN. A test sees both queries panic on one.
@@ -78,7 +75,9 @@ This is checked at run time, on every call:
 These are only tested:
 - That a triangle's area is the nearest F64. It's compared bit for bit with big integers, with the
   corners in every order: on mixed sizes, slivers, ties in rounding, and both ends of an F64's range.
-  Whole lines are compared with a second slow way, in slow.tests, which shares no code with the package.
-- The time and the memory. test/scale.stet times ranking, small budgets and large tolerances on long
-  lines of five shapes, and a test counts the bytes that the ranks take.
+  Whole lines are compared with a second slow way, in slow.tests, which uses none of the package.
+- The speed. test/scale.stet times long lines of five shapes. Ranking has 30 seconds, which rules out
+  quadratic time but doesn't show n log n. A thousand small budgets, or a thousand large tolerances,
+  have to take less than five queries for the whole line do.
+- The 16 bytes a point. A test counts what ranking allocates.
 - The example above. test/readme.sh builds it in a new project, and checks what it prints.

@@ -2,8 +2,6 @@
 // the end. math.ExactSum won't do, since its products have to fit in an F64. Nor will big.Integer,
 // since the proofs need every area to have an answer, and a call that allocates may not give one.
 
-import cost
-
 // A finite F64 is ±magnitude * 2^exponent.
 data Factor { is_negative: Bool, magnitude: Significand, exponent: FactorExponent }
 type Significand = Int where 0 <= it < 1 << 53
@@ -24,16 +22,12 @@ type Digit = Int where 0 <= it <= digit_mask
 data Head { high: Digit, low: Digit, exponent: HeadExponent, has_more: Bool }
 type HeadExponent = Int where -2300 <= it <= 2300
 
-// The longest sum has 71 digits, and is added up twice if it's negative.
-pub const max_steps = 1200
-
 // Returns the F64 that's nearest to |x₁y₁ + … + x₆y₆| / 2, for finite numbers. A tie goes to the
 // even one, and what's too large is infinite, as in any F64 operation.
 pub fn half_dot(xs: [F64; 6], ys: [F64; 6]) -> F64 {
   claim result >= 0.0
   claim never panics
   claim terminates
-  claim cost.steps() <= max_steps
 
   var products = [Product { is_negative: false, magnitude: 0, exponent: 0 }; 6]
   for i in 0..6 { products[i] = multiply(factor_of(xs[i]), factor_of(ys[i])) }

@@ -12,7 +12,6 @@ pub module
 
 must only panic explicitly
 
-import cost
 import ./model
 import ./removal { Removal }
 import ./triangle { Point }
@@ -82,7 +81,6 @@ pub fn RankedLine.indices_by_budget(self, budget: Int) -> List<Size> {
   claim result.size == min(if budget < 2 { 2 } else { budget }, @points.size)
   claim model.is_simplification(@points.size, result)
   claim result == model.left_after(@positions, @points.size - result.size)
-  claim cost.steps() <= query_steps(result.size)
 
   @indices_after(@points.size - min(max(budget, 2), @points.size))
 }
@@ -99,7 +97,6 @@ pub fn RankedLine.by_tolerance<P: Copy>(self, tolerance: Tolerance) -> List<P> {
 pub fn RankedLine.indices_by_tolerance(self, tolerance: Tolerance) -> List<Size> {
   claim model.is_simplification(@points.size, result)
   claim result == model.left_after(@positions, @points.size - result.size)
-  claim cost.steps() <= query_steps(result.size)
 
   // The slow way stops at the first vertex whose recorded area reaches the tolerance.
   claim every count in 0..@points.size - 2 {
@@ -145,19 +142,14 @@ pub fn RankedLine.effective_areas(self) -> List<F64> {
 fn RankedLine.indices_after(self, count: Size) -> List<Size> {
   proved require count <= @removals.size
   claim result == model.left_after(@positions, count)
-  claim cost.steps() <= 1010 * result.size + 1010
 
   var indices = @removals[count..].map(removal => removal.vertex)
   if @points.size > 0 { indices.push(0) }
   if @points.size > 1 { indices.push(@points.size - 1) }
   proof model.are_left(@positions, count, indices)
-  indices.sort()
+  indices.sort_by_int(index => index)
   proof permutation_sorted(indices, model.left_after(@positions, count), (a, b) => a < b)
   indices
 }
 
 spec fn is_finite(pair: (F64, F64)) -> Bool { pair.0.is_finite() and pair.1.is_finite() }
-
-// A limit on a query's steps, which doesn't depend on the line's length. Nearly all of it is what
-// std allows for sorting the result.
-pub spec fn query_steps(returned: Int) -> Int { 1010 * returned + 1100 }

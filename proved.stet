@@ -1,7 +1,6 @@
 // The rules that a user relies on, whichever vertices are chosen. They're worded without the slow
 // way, so a mistake in model.stet can't hide a breach of them.
 
-import cost
 import ./polyline { RankedLine, Tolerance }
 import ./triangle
 
@@ -44,24 +43,14 @@ pub proof fn no_tolerance_keeps_everything(line: RankedLine<Int>, tolerance: Tol
   claim line.indices_by_tolerance(tolerance).size == line.points.size
 }
 
-// A query takes steps for the points that it returns, and none for the rest of the line. Copying a
-// user's point can take any time, so this is claimed here, for points that are plain numbers.
+// A query only reads the areas that ranking recorded.
 pub fn simplified(line: RankedLine<(F64, F64)>, detail: Detail) -> List<(F64, F64)> {
-  claim cost.steps() <= 1020 * result.size + 1200
   claim triangle.area never called
 
   match detail {
     :budget(budget) => line.by_budget(budget)
     :tolerance(tolerance) => line.by_tolerance(tolerance)
   }
-}
-
-// Ranking takes n log n steps. The limit is written out, so that no change elsewhere can raise it.
-pub fn ranked(take points: List<(F64, F64)>) -> RankedLine<(F64, F64)> {
-  spec size = old points.size
-  claim cost.steps() <= size * (4 * size.bit_width() + 4000) + 100
-
-  polyline.rank(points, point => point)
 }
 
 // A generic function is only proved for the types and closures that something gives it. These

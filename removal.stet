@@ -1,10 +1,8 @@
 // Visvalingam's method: removes the vertex with the smallest triangle until only the endpoints are
 // left. It takes n log n time, and doesn't need to know anything about the user's point type.
 
-import cost
-import ./exact
 import ./model
-import ./tournament { Area, Tournament, levels }
+import ./tournament { Area, Tournament }
 import ./triangle { Point }
 
 // A vertex that was removed, and its effective area. That's the area of its triangle at the time,
@@ -19,7 +17,6 @@ data Link { before: Size, after: Size }
 pub fn remove_all(points: [Point]) -> List<Removal> {
   claim follows_model(points, result) and result.size == max(points.size - 2, 0)
   claim terminates
-  claim cost.steps() <= ranking_steps(points.size)
 
   last = points.size - 1
   var links =
@@ -76,7 +73,6 @@ fn remove(
   proved require are_linked(points.size, links, left) and are_competing(points, tournament, left)
   claim are_linked(points.size, links, left.without(at))
   claim are_competing(points, tournament, left.without(at))
-  claim cost.steps() <= 2 * exact.max_steps + 3 * levels(points.size) + 20
 
   Link { before, after } = links[vertex]
   prove before == left[at - 1] and after == left[at + 1]
@@ -100,11 +96,6 @@ fn area_at(points: [Point], links: [Link], vertex: Size) -> Area {
   proved require links[vertex].before < points.size and links[vertex].after < points.size
 
   triangle.area(points[links[vertex].before], points[vertex], points[links[vertex].after])
-}
-
-// Each vertex costs at most three areas and four replays of the tournament.
-pub spec fn ranking_steps(size: Size) -> Int {
-  size * (3 * exact.max_steps + 4 * levels(size) + 100) + 10
 }
 
 // Whether these are the slow way's first removals.

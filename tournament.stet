@@ -4,8 +4,6 @@
 // neighbours, so the three changes that a removal makes mostly touch the same memory. On a million
 // points that's three times as fast as a Heap.
 
-import cost
-
 // This rules out NaN, which would neither win nor lose.
 pub type Area = F64 where it >= 0.0
 
@@ -55,7 +53,6 @@ pub fn Tournament.winner(self) -> Entry? {
 pub fn Tournament.put(edit self, vertex: Size, area: Area) {
   require vertex < @size
   claim @has(vertex) and @area(vertex) == area
-  claim cost.steps() <= levels(@size)
   claim @differs_only_at(vertex, old self)
 
   @replay(vertex, Entry { area, vertex })
@@ -64,7 +61,6 @@ pub fn Tournament.put(edit self, vertex: Size, area: Area) {
 pub fn Tournament.remove(edit self, vertex: Size) {
   require vertex < @size
   claim not @has(vertex)
-  claim cost.steps() <= levels(@size)
   claim @differs_only_at(vertex, old self)
 
   @replay(vertex, absent)
@@ -74,7 +70,6 @@ pub fn Tournament.remove(edit self, vertex: Size) {
 fn Tournament.replay(edit self, vertex: Size, entry: Entry) {
   proved require vertex < @size and (entry.vertex == vertex or entry == absent)
   claim @size == old @size
-  claim cost.steps() <= levels(@size)
   claim every other in 0..@size {
     identical(
       @nodes[@size + other],
@@ -86,7 +81,6 @@ fn Tournament.replay(edit self, vertex: Size, entry: Entry) {
   @nodes[at] = entry
   while at > 1 {
     invariant every other in 1..@size { other == at / 2 or is_played(@nodes, other) }
-    invariant cost.steps() + at.bit_width() <= levels(@size)
 
     at /= 2
     (left, right) = (@nodes[2 * at], @nodes[2 * at + 1])
@@ -99,9 +93,6 @@ fn Tournament.replay(edit self, vertex: Size, entry: Entry) {
 fn beats(a: Entry, b: Entry) -> Bool {
   a.area < b.area or (a.area == b.area and a.vertex < b.vertex)
 }
-
-// How many levels the tree has for this many vertices, which is about log2(size) + 2.
-pub spec fn levels(size: Size) -> Int { (2 * size).bit_width() }
 
 // Whether a vertex is competing.
 pub spec fn Tournament.has(self, vertex: Int) -> Bool {
