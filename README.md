@@ -80,4 +80,4 @@ These are only tested:
   quadratic time but doesn't show n log n. A thousand small budgets, or a thousand large tolerances,
   have to take less than five queries for the whole line do.
 - The 16 bytes a point. A test counts what ranking allocates.
-- The example above. test/readme.sh builds it in a new project, and checks what it prints.
+- The example above. test/readme.sh releases it in a new project, and checks what it prints.

@@ -1,6 +1,6 @@
 #!/bin/sh
-# Follows README.md as a new user would: adds the package to an empty project, builds the example,
-# and compares what it prints with the comments on its `Console.print` lines.
+# Follows README.md as a new user would: adds the package to an empty project, releases the
+# example, and compares what it prints with the comments on its `Console.print` lines.
 set -eu
 
 package=$PWD
@@ -17,6 +17,6 @@ sed -n '/^```stet$/,/^```$/{/^```/!p;}' "$package/README.md" > src/main.stet
 sed -n 's|^ *Console\.print(.*)  // ||p' src/main.stet > expected.txt
 test -s expected.txt
 
-stet build src/main.stet -o example
-./example > printed.txt
+stet release
+out/main > printed.txt
 diff expected.txt printed.txt
