@@ -1,0 +1,71 @@
+#!/bin/sh
+# Releases a program that calls everything in the package, with each kind of point. A user's release
+# checks generic code again for their own types, so the package's own release can't stand in for it.
+set -eu
+
+package=$PWD
+project=$(mktemp -d)
+trap 'rm -rf "$project"' EXIT
+cd "$project"
+mkdir src
+head -n 1 "$package/package.stet" > package.stet
+stet add "$package" geo/polyline
+
+cat > src/main.stet <<'END'
+must only panic explicitly
+
+import geo/polyline { RankedLine }
+
+data Town { name: Text, east: F32, north: Int }
+data Marker { label: Str, x: F64, y: F64 }
+unique type Beacon { x: F64, y: F64 }
+
+const hill: List<(F64, F64)> = [(0.0, 0.0), (1.0, 2.0), (2.0, 4.0), (3.0, -1.0), (4.0, 0.0)]
+
+fn print_indices<P>(line: RankedLine<P>) {
+  Console.print("{line.indices_by_budget(3)} {line.indices_by_tolerance(1.0)}")
+  Console.print("{line.effective_areas()}")
+}
+
+fn print_all<P: Copy>(line: RankedLine<P>) {
+  print_indices(line)
+  Console.print("{line.by_budget(3).size} {line.by_tolerance(1.0).size}")
+}
+
+fn main() {
+  print_all(polyline.rank(hill, pair => pair))
+
+  towns = hill.map(((x, y)) => Town { name: "Ash", east: F32(x), north: y.to_int_clamped(-9, 9) })
+  print_all(polyline.rank(towns, town => (F64(town.east), F64(town.north))))
+
+  markers = hill.map(((x, y)) => Marker { label: "peak", x, y })
+  print_all(polyline.rank(markers, marker => (marker.x, marker.y)))
+
+  beacons = hill.map(((x, y)) => Beacon { x, y })
+  print_indices(polyline.rank(beacons, beacon => (beacon.x, beacon.y)))
+
+  // A closure that keeps state doesn't give the same answer twice.
+  var time = 0.0
+  print_all(polyline.rank(hill.map(pair => pair.1), height => {
+    time += 1.0
+    (time, height)
+  }))
+}
+END
+
+# A release only checks what the program reaches, so a new function has to be called above.
+names=$(sed -En 's/^pub (inline )?fn ([[:alnum:]_]+\.)?([[:alnum:]_]+).*/\3/p' \
+  "$package/polyline.stet")
+test -n "$names"
+for name in $names; do
+  grep -q "\.$name(" src/main.stet || { echo "the program doesn't call $name"; exit 1; }
+done
+
+stet release
+out/main > printed.txt
+
+indices='[0, 2, 4] [0, 2, 3, 4]
+[Infinity, 0, 8, 3, Infinity]'
+all="$indices
+3 4"
+printf '%s\n' "$all" "$all" "$all" "$indices" "$all" | diff - printed.txt
