@@ -23,6 +23,7 @@
 8. A triangle's area is the F64 nearest to its true area, however far apart its corners are and
    whichever way I drew the line.
 9. A NaN tolerance never gets an answer.
+10. I can release a program that uses the package, whatever my point type.
 
 ## Other rules
 - A negative tolerance keeps every point. An infinite one keeps the endpoints, and any vertex whose

@@ -35,6 +35,10 @@ fn main() {
 | `line.indices_by_budget(n)`, `line.indices_by_tolerance(area)` | The same, as indices in `line.points`, so no point is copied. |
 | `line.effective_areas()` | Returns each point's effective area. An endpoint's is infinite. |
 
+`stet add` reports unproved guards and a loop that may not end. The package's claims rule those out,
+and `stet prove deps` checks that. Your code can call the package under `must only panic explicitly`,
+but not under `must not panic`, so write `claim never panics` on your own function instead.
+
 demo/main.stet draws an island's coast at six levels of detail:
 `stet run demo/main.stet > island.svg`.
 
@@ -81,3 +85,5 @@ These are only tested:
   have to take less than five queries for the whole line do.
 - The 16 bytes a point. A test counts what ranking allocates.
 - The example above. test/readme.sh releases it in a new project, and checks what it prints.
+- That your program can be released. test/release.sh releases one that calls every function, with
+  points that are plain, own or borrow text, or can't be copied.

@@ -10,8 +10,6 @@
 
 pub module
 
-must only panic explicitly
-
 import ./model
 import ./removal { Removal }
 import ./triangle { Point }

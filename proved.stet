@@ -1,6 +1,10 @@
 // The rules that a user relies on, whichever vertices are chosen. They're worded without the slow
 // way, so a mistake in model.stet can't hide a breach of them.
 
+// This covers the whole package. It can't go in polyline.stet, where a user's release would have to
+// prove the generic code's indexes again, without the claims that they rest on.
+must not panic
+
 import ./polyline { RankedLine, Tolerance }
 import ./triangle
 
