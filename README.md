@@ -83,7 +83,7 @@ These are only tested:
 - The speed. test/scale.stet times long lines of five shapes. Ranking has 30 seconds, which rules out
   quadratic time but doesn't show n log n. A thousand small budgets, or a thousand large tolerances,
   have to take less than five queries for the whole line do.
-- The 16 bytes a point. A test counts what ranking allocates.
+- The 16 bytes a point. Tests count what the removals allocate, and what a ranked line holds.
 - The example above. test/readme.sh releases it in a new project, and checks what it prints.
 - That your program can be released. test/release.sh releases one that calls every function, with
   points that are plain, own or borrow text, or can't be copied.

@@ -200,6 +200,15 @@ test "points of mixed sizes match the slow way" (seed: u32) {
   expect_slow_results(pairs)
 }
 
+test "a ranked line holds its points, and 16 bytes for each vertex that can go" {
+  pairs = List.filled_by(1000, i => (F64(i), F64(i % 7)))
+  var lines = List<RankedLine<(F64, F64)>>()
+  lines.reserve(1)
+  line = rank_pairs(pairs)
+  expect sim.bytes_allocated(() => lines.push(copy line)) == 16 * 1000 + 16 * 998
+  expect lines[0].by_budget(9) == line.by_budget(9)
+}
+
 data Marker { label: Str, height: F64 }
 
 test "a point may borrow from the text that it was read from" {
