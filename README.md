@@ -52,10 +52,11 @@ vertex's effective area if that's larger.
 - Coordinates are on a flat plane, so project longitudes and latitudes first.
 - A triangle's area is the F64 that's nearest to its true area, whatever the sizes and the order of
   its corners. So it's off by at most one part in 2^53, or below 2.3e-308, by half of 5e-324. An area
-  that's too large for an F64 is infinite. Areas that round to the same F64 tie.
+  that's too large for an F64 is infinite. Areas that round to the same F64 tie, so rescale a line
+  whose sides are over 1e150 or under 1e-150, or its shape may not decide what's kept.
 - Ranking takes n log n time, and the ranks take 16 bytes a point. A query works out no areas, and
-  its time depends on how many points it returns. On a million points, ranking took under a second,
-  or two with coordinates hundreds of powers of ten apart. A query for 500 of them took about 5 µs.
+  its time depends on how many points it returns. On a million points, ranking took 0.2 to 1.4 s, or
+  2.4 s with coordinates hundreds of powers of ten apart. A query for 500 of them took about 5 µs.
 
 ## What's proved, and what's tested
 These are proved for lines of any length. The package is generic, and its proofs are checked for a
