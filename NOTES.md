@@ -1,44 +1,46 @@
 # Notes
 
 ## Open questions
-- Is a vertex kept when its effective area is exactly the tolerance? SPEC.md doesn't say. It's kept,
-  so a tolerance of 0 gives back the whole line, even its vertices that lie on a straight run.
-- Is a closed ring, such as an island's coast, special? SPEC.md speaks only of lines, so it isn't.
-  A budget of 3 leaves a ring with no area, and a smaller one or a large tolerance leaves its two
-  coinciding endpoints, so a small island vanishes. The alternative is to keep four points of a ring,
-  which would overrun a budget of 2 or 3.
-- How exact is an area? SPEC.md doesn't say. It's the F64 nearest to the true one, and "smallest"
-  compares those. So of two triangles that differ by less than an F64 can show, the earlier goes
-  first, even if it's truly the larger. The alternative is to break such ties by the exact areas,
-  which would be slower on lines with many ties.
-- Should a line be refused if its areas don't fit an F64? It isn't, since SPEC.md only refuses
-  coordinates that aren't finite. But with sides over about 1e154 or under about 1e-162, the areas
-  all tie, as infinite or as 0, and a budget keeps the last vertices whatever their shape, with no
-  warning. Of (0, 0), (1, 9), (2, 0), (3, 1), (4, 0), a budget of 3 keeps (2, 0), but keeps (3, 1)
-  if they're all scaled by 1e155 or 1e-163. Breaking ties by the exact areas would mend this too.
+None.
 
 ## Rules that must always hold
+These hold for a single line and for each line of a drawing, unless they say which.
 1. My line always starts and ends where it did, however little I ask for.
 2. I get back only my own points, in their original order, and none of them twice.
-3. I never get more points than my budget, unless it's under two, and never fewer than it allows.
+3. From a single line, I never get more points than my budget, unless it's under two, and never fewer
+   than it allows. From a drawing, I never get more than my budget, unless it's under the drawing's
+   fewest possible, and no step is taken that the budget doesn't need.
 4. Asking for more detail only adds points. It never takes one away.
 5. Every result is what I'd get by removing the smallest triangle's vertex, one at a time, and no
-   vertex's recorded area is below that of one removed before it.
-6. A coordinate that isn't finite is refused, and I'm told which point has it. Any other line is
-   ranked.
-7. A long line doesn't keep me waiting: ranking takes n log n time, and a query works out no areas.
-   A query that returns few points is quick, whether it's by a budget or by a tolerance.
+   vertex's recorded area is below that of one removed before it. In a drawing, that's the smallest
+   of the steps that are allowed in any line, and a border place's points go in one step.
+6. A coordinate that isn't finite is refused, and I'm told which point has it, and in a drawing,
+   which line. Any other line or drawing is ranked.
+7. A long line or a large drawing doesn't keep me waiting: ranking takes n log n time, even if
+   thousands of lines share a place, and a query works out no areas. A query that returns few points
+   and lines is quick, whether it's by a budget or by a tolerance.
 8. A triangle's area is the F64 nearest to its true area, however far apart its corners are and
    whichever way I drew the line.
 9. A NaN tolerance never gets an answer.
 10. I can release a program that uses the package, whatever my point type.
+11. Lines that meet in a drawing never come apart: in every result, a shared place is kept by all of
+    its lines or by none. A junction is always kept.
+12. Every ring in a drawing keeps at least four points.
+13. Every answer about a drawing has one list for each of my lines, in my order, even the empty ones.
 
 ## Other rules
-- A negative tolerance keeps every point. An infinite one keeps the endpoints, and any vertex whose
-  area is too large for an F64.
+- A point whose effective area is exactly the tolerance is kept, so a tolerance of 0 or less keeps
+  every point. An infinite one keeps the points that are never removed, and any vertex whose area is
+  too large for an F64.
 - An area too small for an F64 counts as 0. Otherwise only three points exactly on a line have none,
   so points that were rounded onto a straight run usually have a tiny area, and go in order of that.
+- With sides over about 1e154 or under about 1e-162, the areas all tie, as infinite or as 0. Such a
+  line isn't refused, and a budget keeps its last vertices whatever their shape.
 - Where a line doubles back exactly on itself, the turning point has no area. So it's among the first
   to go, however long the spike is.
 - An empty line gives an empty result, and a line of one point gives that point once.
-- A repeated point is a vertex like any other. Its triangle has no area, so it's among the first to go.
+- A repeated point is a vertex like any other, unless another line of its drawing has a point there
+  too. Beside its twin, its triangle has no area, so it's among the first to go.
+- A ring that's ranked as a single line isn't special, so a budget under four leaves it no area.
+- A ring's four points include both copies of its endpoint, and needn't enclose any area.
+- Two rings that run along the same border, but start at different places on it, keep both places.
