@@ -10,7 +10,7 @@ import ./triangle { Point }
 pub data Removal { vertex: Size, area: F64 }
 
 // A vertex's neighbours among those that are left. An endpoint is its own outer neighbour.
-data Link { before: Size, after: Size }
+pub data Link { before: Size, after: Size }
 
 // Returns every vertex but the endpoints, in the order that they're removed. Of vertices whose
 // triangles tie, the earliest in the line goes first. The points have to be finite.
@@ -19,8 +19,7 @@ pub fn remove_all(points: [Point]) -> List<Removal> {
   claim terminates
 
   last = points.size - 1
-  var links =
-    List.filled_by(points.size, i => Link { before: max(i - 1, 0), after: min(i + 1, last) })
+  var links = link_all(points.size)
   var tournament = Tournament.new(points.size)
   for vertex in 1..last {
     invariant every other in 0..points.size { tournament.has(other) == (0 < other < vertex) }
@@ -91,7 +90,11 @@ fn remove(
   tournament.remove(vertex)
 }
 
-fn area_at(points: [Point], links: [Link], vertex: Size) -> Area {
+pub fn link_all(size: Size) -> List<Link> {
+  List.filled_by(size, i => Link { before: max(i - 1, 0), after: min(i + 1, size - 1) })
+}
+
+pub fn area_at(points: [Point], links: [Link], vertex: Size) -> Area {
   proved require vertex < links.size == points.size
   proved require links[vertex].before < points.size and links[vertex].after < points.size
 

@@ -1,0 +1,102 @@
+// The slow way to simplify a drawing, written from the rules, for the other tests to compare with.
+// It uses none of the package's code, and measures every line's own triangles again at each step.
+
+import random
+
+pub type Pair = (F64, F64)
+pub type Lines = List<List<Pair>>
+
+// `stages` has the indices that are left after no steps, after one, and so on. `areas` has each
+// point's effective area.
+pub data History { stages: List<List<List<Size>>>, areas: List<List<F64>> }
+
+type Kind = unshared | border | junction
+
+pub fn history(lines: Lines, area_of: fn(Pair, Pair, Pair) -> F64) -> History {
+  kinds = lines.map(line => line.map(place => kind_of(lines, place)))
+  var left = lines.map(line => List<Size>.filled_by(line.size, i => i))
+  var areas = lines.map(line => line.map(_ => F64.infinity()))
+  var stages: List<List<List<Size>>> = [left], recorded = 0.0
+  loop {
+    var best = List<(Size, Size)>(), smallest = 0.0
+    for line, kept in left {
+      for at in 1..kept.size - 1 {
+        points = lines[line]
+        going: List<(Size, Size)> = match kinds[line][kept[at]] {
+          :unshared => [(line, kept[at])]
+          :border => points_at(lines, points[kept[at]])
+          :junction => continue
+        }
+
+        if going.any(((other, _)) => is_ring(lines[other]) and left[other].size <= 4) { continue }
+        area = area_of(points[kept[at - 1]], points[kept[at]], points[kept[at + 1]])
+        if best.is_empty() or area < smallest { (best, smallest) = (going, area) }
+      }
+    }
+
+    if best.is_empty() { return History { stages, areas } }
+    recorded = max(recorded, smallest)
+    for (line, index) in best {
+      left[line].retain(other => other != index)
+      areas[line][index] = recorded
+    }
+
+    stages.push(left)
+  }
+}
+
+pub fn is_ring(line: [Pair]) -> Bool { line.size >= 4 and line.first() == line.last() }
+
+// Returns the line and the index of each point at a place.
+pub fn points_at(lines: Lines, place: Pair) -> List<(Size, Size)> {
+  var found = List<(Size, Size)>()
+  for line, points in lines {
+    for index, point in points {
+      if point == place { found.push((line, index)) }
+    }
+  }
+
+  found
+}
+
+fn kind_of(lines: Lines, place: Pair) -> Kind {
+  found = points_at(lines, place)
+  line_count = lines.count(line => line.has(place))
+  if line_count < 2 { return :unshared }
+  if found.size > line_count { return :junction }
+  if found.any(((line, index)) => index == 0 or index == lines[line].size - 1) { return :junction }
+
+  sides = found.map(((line, index)) => (lines[line][index - 1], lines[line][index + 1]))
+  if sides.all(((a, b)) => (a, b) == sides[0] or (b, a) == sides[0]) { :border } else { :junction }
+}
+
+// This is exact for small whole numbers.
+pub fn grid_area(a: Pair, b: Pair, c: Pair) -> F64 {
+  (a.0 * (b.1 - c.1) + b.0 * (c.1 - a.1) + c.0 * (a.1 - b.1)).abs() / 2.0
+}
+
+// Makes up a drawing on a grid. Random points seldom make a border, so its lines also copy
+// stretches of the earlier ones, in either direction, and half of them are closed.
+pub fn tangle(seed: u32) -> Lines {
+  var rng = random.new(seed), lines = Lines()
+  reach = rng.between(1, 12)
+  for _ in 0..rng.between(1, 6) {
+    var line = List<Pair>()
+    for _ in 0..rng.below(4) {
+      if rng.below(3) > 0 and rng.choice(lines) is some(other) {
+        stretch = other.first_items(rng.between(3, 12)).last_items(rng.between(3, 12))
+        line.extend(if rng.below(2) == 0 { copy stretch } else { stretch.reversed() })
+      } else {
+        for _ in 0..rng.between(1, 6) {
+          line.push((F64(rng.between(-reach, reach)), F64(rng.between(-reach, reach))))
+        }
+      }
+    }
+
+    if rng.below(2) == 0 and line.first() is some(start) { line.push(start) }
+    lines.push(line)
+  }
+
+  rng.shuffle(edit lines)
+  lines
+}
