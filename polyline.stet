@@ -7,10 +7,16 @@
 //
 // Every result keeps both endpoints and the original order, and a coarser result is always
 // contained in a finer one. A simplified line may cross itself.
+//
+// `rank_drawing` does the same for many lines at once. They share one budget, their borders stay
+// joined, and their rings keep at least four points.
 
 pub module
 
+part drawing
+
 import ./model
+import ./ranks { Ranks }
 import ./removal { Removal }
 import ./triangle { Point }
 

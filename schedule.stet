@@ -45,6 +45,8 @@ pub fn Schedule.of(lines: [List<Point>]) -> Schedule {
   Schedule { steps, areas }
 }
 
+pub fn Schedule.step_of(self, vertex: Vertex) -> Size { @steps[vertex.line][vertex.index] }
+
 fn remove(group: [Vertex], step: Size, edit steps: [List<Size>], edit spare: [Int]) {
   for vertex in group {
     steps[vertex.line][vertex.index] = step

@@ -1,0 +1,57 @@
+// Simplifies many lines at once, such as a map's. README.md defines a ring, a border place and a
+// junction.
+
+part of polyline
+
+// A drawing's lines, with the order in which simplifying removes their points.
+pub type RankedDrawing<P> { pub readonly lines: List<List<P>>, ranks: Ranks }
+
+// The point at this index of this line has a coordinate that's infinite or NaN. It's the first such
+// point of the first such line.
+pub data NotFiniteInDrawing { line: Size, index: Size }
+
+NotFiniteInDrawing is Shown {
+  fn text(self) -> Text {
+    "the point at index {@index} of line {@line} has a coordinate that isn't finite"
+  }
+}
+
+// Ranks all of a drawing's points together, in n log n time. `coordinates` gives a point's x and y
+// on a flat plane, and is called once for each point. Lines only meet where they have points whose
+// coordinates are exactly equal.
+pub fn rank_drawing<P>(
+  take lines: List<List<P>>,
+  coordinates: fn(P) -> (F64, F64),
+) -> RankedDrawing<P> fails NotFiniteInDrawing {
+  positions = lines.map(points => points.map(point => {
+    (x, y) = coordinates(point)
+    Point { x, y }
+  }))
+
+  for line, points in positions {
+    if points.find_where(point => not point.is_finite()) is some(index) {
+      fail NotFiniteInDrawing { line, index }
+    }
+  }
+
+  RankedDrawing { lines, ranks: Ranks.of(positions) }
+}
+
+// Returns how many points the coarsest result has, which is the smallest budget that can be met.
+pub fn RankedDrawing.fewest_points(self) -> Size { @ranks.fewest_points() }
+
+// Returns each line, after the fewest steps that leave at most `budget` points in all. A shared
+// place counts in each of its lines, and goes from them all at once, so some of the budget may be
+// left over. A budget under `fewest_points()` gets that many.
+pub fn RankedDrawing.by_budget<P: Copy>(self, budget: Int) -> List<List<P>> {
+  @points_at(@indices_by_budget(budget))
+}
+
+// Returns the indices in each of `lines` of what `by_budget` keeps, in rising order.
+pub fn RankedDrawing.indices_by_budget(self, budget: Int) -> List<List<Size>> {
+  @ranks.indices_after(@ranks.steps_for_budget(budget))
+}
+
+fn RankedDrawing.points_at<P: Copy>(self, indices: [List<Size>]) -> List<List<P>> {
+  List.filled_by(@lines.size, line => indices[line].map(index => @lines[line][index]))
+}

@@ -1,0 +1,140 @@
+import polyline { NotFiniteInDrawing, RankedDrawing }
+import ../slow_drawing { Lines, Pair }
+
+type Indices = List<List<Size>>
+
+const inf = F64.infinity()
+
+fn ranked(lines: Lines) -> RankedDrawing<Pair> { polyline.rank_drawing(lines, pair => pair) }
+
+fn on_grid(lines: [List<(Int, Int)>]) -> RankedDrawing<Pair> {
+  ranked(lines.map(line => line.map(((x, y)) => (F64(x), F64(y)))))
+}
+
+fn points_at(lines: Lines, indices: Indices) -> Lines {
+  List.filled_by(lines.size, line => indices[line].map(index => lines[line][index]))
+}
+
+fn size_of(indices: Indices) -> Int { indices.sum(line => line.size) }
+
+fn expect_budget(drawing: RankedDrawing<Pair>, budget: Int, indices: Indices) {
+  expect drawing.indices_by_budget(budget) == indices
+  expect drawing.by_budget(budget) == points_at(drawing.lines, indices)
+}
+
+test "one budget covers all the lines" {
+  drawing = on_grid([
+    [(0, 0), (1, 1), (2, 0)],
+    [],
+    [(9, 9)],
+    [(0, 5), (1, 8), (2, 5)],
+    [(5, 0), (6, 1), (7, 0)],
+  ])
+
+  expect_budget(drawing, each(10, 11, Int.max_value()), [[0, 1, 2], [], [0], [0, 1, 2], [0, 1, 2]])
+  expect_budget(drawing, 9, [[0, 2], [], [0], [0, 1, 2], [0, 1, 2]])
+  expect_budget(drawing, 8, [[0, 2], [], [0], [0, 1, 2], [0, 2]])
+  expect_budget(drawing, each(7, 0, -1, Int.min_value()), [[0, 2], [], [0], [0, 2], [0, 2]])
+  expect drawing.fewest_points() == 7
+}
+
+test "two regions lose their border's points together" {
+  drawing = on_grid([
+    [(0, 0), (0, 2), (1, 4), (0, 6), (-6, 6), (-6, 0), (0, 0)],
+    [(6, 0), (6, 6), (0, 6), (1, 4), (0, 2), (0, 0), (6, 0)],
+  ])
+
+  expect_budget(drawing, each(13, 12), [[0, 2, 3, 4, 5, 6], [0, 1, 2, 3, 5, 6]])
+  expect_budget(drawing, 9, [[0, 3, 5, 6], [0, 1, 2, 5, 6]])
+  expect_budget(drawing, 2, [[0, 3, 5, 6], [0, 2, 5, 6]])
+  expect drawing.fewest_points() == 8
+}
+
+test "a border that's drawn both ways breaks its ties by the first line" {
+  zigzag: List<(Int, Int)> = [(0, 0), (1, 1), (2, 0), (3, 1), (4, 0)]
+  drawing = on_grid([zigzag, zigzag.reversed()])
+  expect_budget(drawing, each(9, 8), [[0, 2, 3, 4], [0, 1, 2, 4]])
+  expect_budget(drawing, each(7, 6), [[0, 3, 4], [0, 1, 4]])
+}
+
+test "a crossroads is kept" {
+  drawing = ranked([
+    [(0.0, 0.0), (1.0, 0.0), (2.0, 0.0), (3.0, 0.0)],
+    [(1.0, -1.0), (1.0, -0.0), (1.0, 1.0)],
+  ])
+
+  expect_budget(drawing, 0, [[0, 1, 3], [0, 1, 2]])
+  expect drawing.fewest_points() == 6
+}
+
+test "a small island keeps four points, but only in a drawing" {
+  drawing = on_grid([[(0, 0), (1, 0), (1, 1), (0, 1), (0, 0)], [(5, 0), (10, 10), (15, 0)]])
+  expect_budget(drawing, 7, [[0, 2, 3, 4], [0, 1, 2]])
+  expect_budget(drawing, each(6, 4), [[0, 2, 3, 4], [0, 2]])
+  expect polyline.rank(drawing.lines[0], pair => pair).indices_by_budget(2) == [0, 4]
+}
+
+test "a ring holds its neighbour's point" {
+  drawing = on_grid([[(0, 0), (4, 0), (0, 3), (0, 0)], [(0, 3), (4, 0), (0, 0)]])
+  expect_budget(drawing, each(-1..9), [[0, 1, 2, 3], [0, 1, 2]])
+  expect drawing.fewest_points() == 7
+}
+
+test "a repeated point is a junction if it's shared, and otherwise a vertex like any other" {
+  drawing = on_grid([
+    [(0, 0), (1, 1), (2, 0), (2, 0), (3, 2), (4, 0)],
+    [(0, 0), (1, 1), (2, 0), (3, 2), (4, 0)],
+    [(0, 5), (1, 8), (1, 8), (2, 5)],
+  ])
+
+  expect_budget(drawing, 13, [[0, 2, 3, 4, 5], [0, 2, 3, 4], [0, 2, 3]])
+  expect drawing.fewest_points() == 9
+}
+
+test "a drawing of no lines is ranked" {
+  drawing = ranked([])
+  expect_budget(drawing, each(Int.min_value(), 0, 1, Int.max_value()), [])
+  expect drawing.fewest_points() == 0
+}
+
+test "the refusal names the first bad line, and its first bad point" {
+  lines: Lines = [
+    [(0.0, 0.0), (1.0, 1.0)],
+    [(0.0, 0.0), (1.0, 1.0), (2.0, F64.nan()), (inf, 0.0)],
+    [(F64.nan(), 0.0)],
+  ]
+
+  expect ranked(lines) fails NotFiniteInDrawing { line: 1, index: 2 }
+  expect "{NotFiniteInDrawing { line: 1, index: 2 }}"
+    == "the point at index 2 of line 1 has a coordinate that isn't finite"
+}
+
+test "a coordinate that isn't finite is refused, even in a line of one point" {
+  bad = each(F64.nan(), inf, -inf)
+  expect ranked([[], [each((bad, 0.0), (0.0, bad))]]) fails NotFiniteInDrawing { line: 1, index: 0 }
+}
+
+test "coordinates are asked for once, in order, and never by a query" {
+  var asked = List<Int>()
+  drawing = polyline.rank_drawing<Int>([[1, 2, 3], [], [4, 5]], number => {
+    asked.push(number)
+    (F64(number), 0.0)
+  })
+
+  expect drawing.by_budget(4) == [[1, 3], [], [4, 5]] and asked == [1, 2, 3, 4, 5]
+}
+
+fn expect_slow_results(lines: Lines, area_of: fn(Pair, Pair, Pair) -> F64) {
+  drawing = ranked(lines)
+  history = slow_drawing.history(lines, area_of)
+  coarsest = history.stages[history.stages.size - 1]
+  expect drawing.lines == lines and drawing.fewest_points() == size_of(coarsest)
+  for budget in -1..=size_of(history.stages[0]) + 1 {
+    fitting = history.stages.first_where(stage => size_of(stage) <= budget)
+    expect_budget(drawing, budget, fitting else coarsest)
+  }
+}
+
+test "tangles of borders and rings match the slow way" (seed: u32) {
+  expect_slow_results(slow_drawing.tangle(seed), slow_drawing.grid_area)
+}
