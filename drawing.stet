@@ -52,6 +52,20 @@ pub fn RankedDrawing.indices_by_budget(self, budget: Int) -> List<List<Size>> {
   @ranks.indices_after(@ranks.steps_for_budget(budget))
 }
 
+// Returns each line without the points whose effective area is below `tolerance`.
+pub fn RankedDrawing.by_tolerance<P: Copy>(self, tolerance: Tolerance) -> List<List<P>> {
+  @points_at(@indices_by_tolerance(tolerance))
+}
+
+// Returns the indices in each of `lines` of what `by_tolerance` keeps, in rising order.
+pub fn RankedDrawing.indices_by_tolerance(self, tolerance: Tolerance) -> List<List<Size>> {
+  @ranks.indices_after(@ranks.steps_below(tolerance))
+}
+
+// Returns the effective area of each point of each line, which is the largest tolerance that keeps
+// it. It's infinite if the point is never removed, or if its area is too large for an F64.
+pub fn RankedDrawing.effective_areas(self) -> List<List<F64>> { @ranks.effective_areas() }
+
 fn RankedDrawing.points_at<P: Copy>(self, indices: [List<Size>]) -> List<List<P>> {
   List.filled_by(@lines.size, line => indices[line].map(index => @lines[line][index]))
 }

@@ -1,7 +1,6 @@
 import random
-import runtime
 import sim
-import tasks
+import ./panics { panic_of }
 import ./slow { Cell, Spot }
 
 data Town { name: Text, east: F64, north: F64 }
@@ -114,14 +113,6 @@ test "a vertex is kept by a tolerance of exactly its effective area, and by none
 }
 
 test "NaN isn't a tolerance" { expect Tolerance.of(F64.nan()) is none }
-
-// Returns the kind of the query's panic, or none if it answers.
-fn panic_of(query: concurrent fn() -> Size) -> Text? {
-  sim.allow_panics(1)
-  _ = tasks.isolated(() => query()) catch tasks.StopReport(_) { return runtime.last_stop()?.kind }
-
-  none
-}
 
 test "a query by a NaN tolerance panics, even if the line has no area to compare it with" {
   line = rank_pairs(hill[..each(0, 2, 5)])

@@ -24,6 +24,15 @@ pub fn Ranks.steps_for_budget(self, budget: Int) -> Size {
   @schedule.step_of(@order[@order.size - allowed - 1]) + 1
 }
 
+// Returns how many steps have an effective area below `tolerance`.
+pub fn Ranks.steps_below(self, tolerance: F64) -> Size {
+  @schedule.areas.partition_point(area => area < tolerance)
+}
+
+pub fn Ranks.effective_areas(self) -> List<List<F64>> {
+  @schedule.steps.map(line => line.map(step => @schedule.area_of(step)))
+}
+
 // Returns the indices that are left in each line after `count` steps.
 pub fn Ranks.indices_after(self, count: Size) -> List<List<Size>> {
   var lines = List.filled(@schedule.steps.size, List<Size>())

@@ -47,6 +47,10 @@ pub fn Schedule.of(lines: [List<Point>]) -> Schedule {
 
 pub fn Schedule.step_of(self, vertex: Vertex) -> Size { @steps[vertex.line][vertex.index] }
 
+pub fn Schedule.area_of(self, step: Size) -> F64 {
+  if step == no_step { F64.infinity() } else { @areas[step] }
+}
+
 fn remove(group: [Vertex], step: Size, edit steps: [List<Size>], edit spare: [Int]) {
   for vertex in group {
     steps[vertex.line][vertex.index] = step
