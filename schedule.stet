@@ -16,6 +16,9 @@ pub const no_step = 1 << 56
 // Of steps whose triangles tie, the one that has the earliest point of the earliest line goes
 // first. The points have to be finite.
 pub fn Schedule.of(lines: [List<Point>]) -> Schedule {
+  claim result.is_well_formed() and is_safe(lines, result.steps)
+  claim terminates
+
   // The lines are laid end to end. Their endpoints stay, so no triangle ever spans two of them.
   vertices = places.vertices_of(lines)
   points = vertices.map(vertex => lines[vertex.line][vertex.index])
@@ -23,6 +26,10 @@ pub fn Schedule.of(lines: [List<Point>]) -> Schedule {
   var groups = places.groups_of(lines)
   var tournament = Tournament.new(points.size)
   for leader, group in groups {
+    invariant every other in 0..points.size {
+      if tournament.has(other) { groups[other].size > 0 }
+    }
+
     if not group.is_empty() {
       tournament.put(leader, removal.area_at(points, links, leader))
     }
@@ -31,10 +38,21 @@ pub fn Schedule.of(lines: [List<Point>]) -> Schedule {
   var steps = lines.map(line => List<Size>.filled(line.size, no_step)), areas = List<F64>()
   var spare = lines.map(line => if is_ring(line) { line.size - 4 } else { line.size })
   while tournament.winner() is some(smallest) {
+    invariant are_in_range(links, points.size) and groups.size == points.size == tournament.size
+    invariant every group in groups { places.is_group(lines, group) }
+    invariant every other in 0..points.size {
+      if tournament.has(other) { groups[other].size > 0 }
+    }
+
+    invariant areas.size + groups.count(group => group.size > 0) <= points.size
+    invariant are_taken(steps, areas.size) and never_fall(areas)
+    invariant keeps_joins(lines, steps) and can_spare(lines, steps, spare)
+    decreases groups.count(group => group.size > 0)
+
     // A ring never gets a point back, so a group that it holds now is held for good.
     group = replace(edit groups[smallest.vertex], [])
     if group.all(vertex => spare[vertex.line] > 0) {
-      remove(group, areas.size, edit steps, edit spare)
+      remove(group, areas.size, edit steps, edit spare, proof_only(lines))
       areas.push(max(areas.last() else 0.0, smallest.area))
       close_gap(points, groups, edit links, edit tournament, smallest.vertex)
     }
@@ -45,14 +63,41 @@ pub fn Schedule.of(lines: [List<Point>]) -> Schedule {
   Schedule { steps, areas }
 }
 
-pub fn Schedule.step_of(self, vertex: Vertex) -> Size { @steps[vertex.line][vertex.index] }
+pub fn Schedule.step_of(self, vertex: Vertex) -> Size {
+  require vertex.line < @steps.size and vertex.index < @steps[vertex.line].size
+
+  @steps[vertex.line][vertex.index]
+}
 
 pub fn Schedule.area_of(self, step: Size) -> F64 {
+  require step == no_step or step < @areas.size
+
   if step == no_step { F64.infinity() } else { @areas[step] }
 }
 
-fn remove(group: [Vertex], step: Size, edit steps: [List<Size>], edit spare: [Int]) {
-  for vertex in group {
+fn remove(
+  group: [Vertex],
+  step: Size,
+  edit steps: [List<Size>],
+  edit spare: [Int],
+  lines: ProofOnly<List<List<Point>>>,
+) {
+  proved require places.is_group(lines, group) and step < no_step and are_taken(steps, step)
+  proved require keeps_joins(lines, steps) and can_spare(lines, steps, spare)
+  proved require every vertex in group { spare[vertex.line] > 0 }
+  claim are_taken(steps, step + 1) and keeps_joins(lines, steps) and can_spare(lines, steps, spare)
+
+  for at, vertex in group {
+    invariant has_shape(lines, steps) and are_taken(steps, step + 1)
+    invariant can_spare(lines, steps, spare)
+    invariant every later in at..group.size { spare[group[later].line] > 0 }
+    invariant every other: Vertex {
+      if places.is_in(lines, other) {
+        steps[other.line][other.index]
+          == if group[..at].has(other) { step } else { (old steps)[other.line][other.index] }
+      }
+    }
+
     steps[vertex.line][vertex.index] = step
     spare[vertex.line] -= 1
   }
@@ -67,6 +112,13 @@ fn close_gap(
   edit tournament: Tournament,
   leader: Size,
 ) {
+  proved require are_in_range(links, points.size)
+  proved require leader < points.size and groups.size == points.size == tournament.size
+  claim are_in_range(links, points.size) and tournament.size == points.size
+  claim every other in 0..points.size {
+    if tournament.has(other) { (old tournament).has(other) or groups[other].size > 0 }
+  }
+
   Link { before, after } = links[leader]
   links[before].after = after
   links[after].before = before
@@ -78,3 +130,61 @@ fn close_gap(
 }
 
 fn is_ring(line: [Point]) -> Bool { line.size >= 4 and line[0] == line[line.size - 1] }
+
+pub spec fn Schedule.is_well_formed(self) -> Bool {
+  are_taken(@steps, @areas.size) and never_fall(@areas)
+}
+
+// Whether each point that goes does so in one of the first `count` steps.
+spec fn are_taken(steps: [List<Size>], count: Int) -> Bool {
+  every line in steps {
+    every step in line { step < count or step == no_step }
+  }
+}
+
+spec fn never_fall(areas: [F64]) -> Bool {
+  every later, area in areas {
+    area >= 0.0 and every earlier in 0..later { areas[earlier] <= area }
+  }
+}
+
+// Whether these steps keep the lines' endpoints, their joins, and four points of each ring.
+pub spec fn is_safe(lines: [List<Point>], steps: [List<Size>]) -> Bool {
+  keeps_joins(lines, steps) and every line, points in lines {
+    steps[line].count(step => step == no_step) >= least_size(points)
+  }
+}
+
+// Whether no endpoint goes, and points that meet go in the same step.
+spec fn keeps_joins(lines: [List<Point>], steps: [List<Size>]) -> Bool {
+  has_shape(lines, steps)
+    and (every line in steps {
+      line.size == 0 or (line[0] == no_step and line[line.size - 1] == no_step)
+    })
+    and every one: Vertex {
+      every other: Vertex {
+        if places.meet(lines, one, other) {
+          steps[one.line][one.index] == steps[other.line][other.index]
+        }
+      }
+    }
+}
+
+// Whether each line can lose as many more points as `spare` says.
+spec fn can_spare(lines: [List<Point>], steps: [List<Size>], spare: [Int]) -> Bool {
+  steps.size == spare.size == lines.size and every line, points in lines {
+    0 <= spare[line] <= steps[line].count(step => step == no_step) - least_size(points)
+  }
+}
+
+spec fn least_size(line: [Point]) -> Int {
+  if line.size >= 4 and line[0] == line[line.size - 1] { 4 } else { 0 }
+}
+
+spec fn has_shape(lines: [List<Point>], steps: [List<Size>]) -> Bool {
+  steps.size == lines.size and every line, points in lines { steps[line].size == points.size }
+}
+
+spec fn are_in_range(links: [Link], size: Int) -> Bool {
+  links.size == size and every link in links { link.before < size and link.after < size }
+}
