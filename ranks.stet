@@ -1,17 +1,31 @@
 // A drawing's points in the order that they go, so that a query only looks at those that are left.
 
 import ./places { Vertex }
-import ./schedule { Schedule, no_step }
+import ./schedule { Schedule, is_safe, no_step }
 import ./triangle { Point }
 
-pub type Ranks { schedule: Schedule, order: List<Vertex> }
+// `positions` is the points' coordinates, which only the claims need, so it takes no memory.
+pub type Ranks {
+  pub readonly positions: ProofOnly<List<List<Point>>>,
+  schedule: Schedule,
+  order: List<Vertex>,
+}
+  claim @schedule.is_well_formed() and is_safe(@positions, @schedule.steps)
+  claim every vertex: Vertex { @order.has(vertex) == places.is_in(@positions, vertex) }
+  claim every later, vertex in @order {
+    every earlier in 0..later {
+      @order[earlier] != vertex and @schedule.step_of(@order[earlier]) <= @schedule.step_of(vertex)
+    }
+  }
 
 // The points have to be finite.
 pub fn Ranks.of(lines: [List<Point>]) -> Ranks {
+  claim identical(result.positions, lines)
+
   schedule = Schedule.of(lines)
   var order = places.vertices_of(lines)
   order.sort_by_int(vertex => schedule.step_of(vertex))
-  Ranks { schedule, order }
+  Ranks { positions: proof_only(lines), schedule, order }
 }
 
 // Returns how many points are left after all the steps.
@@ -19,6 +33,9 @@ pub fn Ranks.fewest_points(self) -> Size { @order.size - @removed_by(no_step) }
 
 // Returns the fewest steps that leave no more than `budget` points, or else all of them.
 pub fn Ranks.steps_for_budget(self, budget: Int) -> Size {
+  claim @order.size - @removed_by(result) <= max(budget, @fewest_points())
+  claim result == 0 or @order.size - @removed_by(result - 1) > budget
+
   allowed = max(budget, @fewest_points())
   if allowed >= @order.size { return 0 }
   @schedule.step_of(@order[@order.size - allowed - 1]) + 1
@@ -26,6 +43,9 @@ pub fn Ranks.steps_for_budget(self, budget: Int) -> Size {
 
 // Returns how many steps have an effective area below `tolerance`.
 pub fn Ranks.steps_below(self, tolerance: F64) -> Size {
+  claim result <= @schedule.areas.size
+  claim every step, area in @schedule.areas { (step < result) == (area < tolerance) }
+
   @schedule.areas.partition_point(area => area < tolerance)
 }
 
@@ -35,13 +55,99 @@ pub fn Ranks.effective_areas(self) -> List<List<F64>> {
 
 // Returns the indices that are left in each line after `count` steps.
 pub fn Ranks.indices_after(self, count: Size) -> List<List<Size>> {
-  var lines = List.filled(@schedule.steps.size, List<Size>())
-  for vertex in @order[@removed_by(count)..] { lines[vertex.line].push(vertex.index) }
-  for edit indices in lines { indices.sort_by_int(index => index) }
+  claim result.size == @positions.size
+  claim result.sum(indices => indices.size) == @order.size - @removed_by(count)
+  claim every line, indices in result { indices == left_after(@schedule.steps[line], count) }
+
+  left = @order[@removed_by(count)..]
+  prove every vertex: Vertex {
+    left.has(vertex) == (places.is_in(@positions, vertex) and @schedule.step_of(vertex) >= count)
+  }
+
+  lines = by_line(left, @schedule.steps.size)
+  prove every line, indices in lines { indices == left_after(@schedule.steps[line], count) } by {
+    prove every index in indices { left.has(Vertex { line, index }) }
+    prove every index in 0..@schedule.steps[line].size {
+      indices.has(index) == left.has(Vertex { line, index })
+    }
+
+    are_left(@schedule.steps[line], count, indices)
+  }
+
   lines
 }
 
 // Returns how many points the first `count` steps remove.
 fn Ranks.removed_by(self, count: Size) -> Size {
+  claim result <= @order.size
+  claim every at, vertex in @order { (at < result) == (@schedule.step_of(vertex) < count) }
+
   @order.partition_point(vertex => @schedule.step_of(vertex) < count)
+}
+
+// Returns the indices that these points have in each line, in rising order.
+fn by_line(vertices: [Vertex], line_count: Size) -> List<List<Size>> {
+  proved require every later, vertex in vertices {
+    vertex.line < line_count and every earlier in 0..later { vertices[earlier] != vertex }
+  }
+
+  claim result.size == line_count and are_dealt(vertices, result)
+  claim every indices in result { indices.sorted((a, b) => a < b) }
+
+  var lines = List.filled(line_count, List<Size>())
+  for at, vertex in vertices {
+    invariant lines.size == line_count and are_dealt(vertices[..at], lines)
+
+    lines[vertex.line].push(vertex.index)
+  }
+
+  for line in 0..line_count {
+    invariant lines.size == line_count and are_dealt(vertices, lines)
+    invariant every done in 0..line { lines[done].sorted((a, b) => a < b) }
+
+    lines[line].sort_by_int(index => index)
+  }
+
+  lines
+}
+
+// Whether `lines` has just these points' indices, once each.
+spec fn are_dealt(vertices: [Vertex], lines: [List<Size>]) -> Bool {
+  lines.sum(indices => indices.size) == vertices.size and every line, indices in lines {
+    indices.all_distinct(index => index) and every index: Size {
+      indices.has(index) == any vertex in vertices { vertex.line == line and vertex.index == index }
+    }
+  }
+}
+
+// The indices that a line has left after `count` steps, given the step that removes each point.
+spec fn left_after(steps: [Size], count: Int) -> List<Int> {
+  decreases steps.size
+  claim result.size >= steps.count(step => step == no_step) or count > no_step
+  claim every index in result { 0 <= index < steps.size and steps[index] >= count }
+  claim every index, step in steps { result.has(index) == (step >= count) }
+  claim every j in 0..result.size {
+    every i in 0..j { result[i] < result[j] }
+  }
+
+  last = steps.last() else return []
+  earlier = left_after(steps[..steps.size - 1], count)
+  if last >= count { earlier + [steps.size - 1] } else { earlier }
+}
+
+proof fn are_left(steps: [Size], count: Int, indices: [Size]) {
+  require indices.all_distinct(index => index), indices.sorted((a, b) => a < b)
+  require every index in indices { index < steps.size }
+  require every index, step in steps { indices.has(index) == (step >= count) }
+  claim indices == left_after(steps, count)
+
+  prove every index in indices {
+    steps[index] >= count and left_after(steps, count).has(index)
+  }
+
+  prove every index in left_after(steps, count) {
+    steps[index] >= count and indices.any(other => other == index)
+  }
+
+  same_members_sorted(indices, left_after(steps, count), (a, b) => a < b)
 }
