@@ -5,7 +5,8 @@
 // prove the generic code's indexes again, without the claims that they rest on.
 must not panic
 
-import ./polyline { RankedLine, Tolerance }
+import ./places { Vertex }
+import ./polyline { RankedDrawing, RankedLine, Tolerance }
 import ./triangle
 
 pub type Detail = budget(Int) | tolerance(Tolerance)
@@ -61,4 +62,91 @@ pub fn simplified(line: RankedLine<(F64, F64)>, detail: Detail) -> List<(F64, F6
 // points can have any coordinates.
 pub fn effective_areas_of(points: [(F64, F64)]) -> List<F64> {
   polyline.rank(points, point => point).effective_areas()
+}
+
+fn drawn<P>(drawing: RankedDrawing<P>, detail: Detail) -> List<List<Size>> {
+  match detail {
+    :budget(budget) => drawing.indices_by_budget(budget)
+    :tolerance(tolerance) => drawing.indices_by_tolerance(tolerance)
+  }
+}
+
+spec fn point_count(lines: [List<Size>]) -> Int { lines.sum(indices => indices.size) }
+
+pub fn drawing_of(lines: [List<(F64, F64)>]) -> RankedDrawing<(F64, F64)> {
+  polyline.rank_drawing(lines, point => point)
+}
+
+pub proof fn lines_stay_joined(
+  lines: [List<(F64, F64)>],
+  detail: Detail,
+  one: Vertex,
+  other: Vertex,
+) {
+  require one.line < lines.size, one.index < lines[one.line].size
+  require other.line < lines.size, other.index < lines[other.line].size
+  require one.line != other.line, lines[one.line][one.index] == lines[other.line][other.index]
+  claim if drawing_of(lines) returns drawing {
+    drawn(drawing, detail)[one.line].has(one.index)
+      == drawn(drawing, detail)[other.line].has(other.index)
+  }
+}
+
+pub proof fn ring_keeps_four_points(lines: [List<(F64, F64)>], detail: Detail, ring: Size) {
+  require ring < lines.size, lines[ring].size >= 4, lines[ring].first() == lines[ring].last()
+  claim if drawing_of(lines) returns drawing { drawn(drawing, detail)[ring].size >= 4 }
+}
+
+pub proof fn each_line_keeps_endpoints_and_order(
+  drawing: RankedDrawing<Int>,
+  detail: Detail,
+  line: Size,
+) {
+  require line < drawing.lines.size
+
+  spec indices = drawn(drawing, detail)[line]
+  spec size = drawing.lines[line].size
+  claim if size == 0 {
+    indices.size == 0
+  } else {
+    indices.first() == 0 and indices.last() == size - 1
+  }
+
+  claim every at in 1..indices.size { indices[at - 1] < indices[at] }
+}
+
+pub proof fn coarser_drawing_is_in_finer(drawing: RankedDrawing<Int>, one: Detail, other: Detail) {
+  spec coarse = drawn(drawing, one)
+  spec fine = drawn(drawing, other)
+  claim if point_count(coarse) <= point_count(fine) {
+    every line, indices in coarse {
+      every index in indices { fine[line].has(index) }
+    }
+  }
+}
+
+// No result that fits a budget is finer than the one that it gets. So a larger budget never gets
+// fewer points.
+pub proof fn budget_gets_finest_that_fits(drawing: RankedDrawing<Int>, budget: Int, other: Detail) {
+  spec count = point_count(drawn(drawing, other))
+  claim count >= drawing.fewest_points()
+  claim if count <= budget { count <= point_count(drawing.indices_by_budget(budget)) }
+}
+
+pub fn simplified_drawing(
+  drawing: RankedDrawing<(F64, F64)>,
+  detail: Detail,
+) -> List<List<(F64, F64)>> {
+  claim triangle.area never called
+
+  match detail {
+    :budget(budget) => drawing.by_budget(budget)
+    :tolerance(tolerance) => drawing.by_tolerance(tolerance)
+  }
+}
+
+pub fn effective_areas_in(drawing: RankedDrawing<(F64, F64)>) -> List<List<F64>> {
+  claim triangle.area never called
+
+  drawing.effective_areas()
 }

@@ -33,8 +33,8 @@ pub fn Ranks.fewest_points(self) -> Size { @order.size - @removed_by(no_step) }
 
 // Returns the fewest steps that leave no more than `budget` points, or else all of them.
 pub fn Ranks.steps_for_budget(self, budget: Int) -> Size {
-  claim @order.size - @removed_by(result) <= max(budget, @fewest_points())
-  claim result == 0 or @order.size - @removed_by(result - 1) > budget
+  claim @size_after(result) <= max(budget, @fewest_points())
+  claim result == 0 or @size_after(result - 1) > budget
 
   allowed = max(budget, @fewest_points())
   if allowed >= @order.size { return 0 }
@@ -56,8 +56,14 @@ pub fn Ranks.effective_areas(self) -> List<List<F64>> {
 // Returns the indices that are left in each line after `count` steps.
 pub fn Ranks.indices_after(self, count: Size) -> List<List<Size>> {
   claim result.size == @positions.size
-  claim result.sum(indices => indices.size) == @order.size - @removed_by(count)
+  claim result.sum(indices => indices.size) == @size_after(count)
   claim every line, indices in result { indices == left_after(@schedule.steps[line], count) }
+  claim every line, indices in result {
+    every index in 0..@positions[line].size {
+      @order.find(Vertex { line, index }) is some(at)
+        and indices.has(index) == (at >= @removed_by(count))
+    }
+  }
 
   left = @order[@removed_by(count)..]
   prove every vertex: Vertex {
@@ -111,6 +117,8 @@ fn by_line(vertices: [Vertex], line_count: Size) -> List<List<Size>> {
   lines
 }
 
+spec fn Ranks.size_after(self, count: Size) -> Int { @order.size - @removed_by(count) }
+
 // Whether `lines` has just these points' indices, once each.
 spec fn are_dealt(vertices: [Vertex], lines: [List<Size>]) -> Bool {
   lines.sum(indices => indices.size) == vertices.size and every line, indices in lines {
@@ -150,4 +158,14 @@ proof fn are_left(steps: [Size], count: Int, indices: [Size]) {
   }
 
   same_members_sorted(indices, left_after(steps, count), (a, b) => a < b)
+}
+
+proof fn more_steps_leave_no_more(ranks: Ranks, fewer: Size, more: Size) {
+  require fewer <= more
+
+  about ranks.size_after(fewer), ranks.size_after(more)
+  claim ranks.size_after(more) <= ranks.size_after(fewer)
+
+  spec at = ranks.removed_by(more)
+  prove at == ranks.order.size or ranks.schedule.step_of(ranks.order[at]) >= fewer
 }
