@@ -14,7 +14,7 @@ stet add "$package" geo/polyline
 cat > src/main.stet <<'END'
 must only panic explicitly
 
-import geo/polyline { RankedLine }
+import geo/polyline { RankedDrawing, RankedLine }
 
 data Town { name: Text, east: F32, north: Int }
 data Marker { label: Str, x: F64, y: F64 }
@@ -30,6 +30,16 @@ fn print_indices<P>(line: RankedLine<P>) {
 fn print_all<P: Copy>(line: RankedLine<P>) {
   print_indices(line)
   Console.print("{line.by_budget(3).size} {line.by_tolerance(1.0).size}")
+}
+
+fn print_drawing_indices<P>(drawing: RankedDrawing<P>) {
+  Console.print("{drawing.indices_by_budget(3)} {drawing.indices_by_tolerance(1.0)}")
+  Console.print("{drawing.effective_areas()} {drawing.fewest_points()}")
+}
+
+fn print_drawing<P: Copy>(drawing: RankedDrawing<P>) {
+  print_drawing_indices(drawing)
+  Console.print("{(drawing.by_budget(3) + drawing.by_tolerance(1.0)).map(line => line.size)}")
 }
 
 fn main() {
@@ -50,12 +60,24 @@ fn main() {
     time += 1.0
     (time, height)
   }))
+
+  print_drawing(polyline.rank_drawing([hill], pair => pair))
+  print_drawing(polyline.rank_drawing([towns], town => (F64(town.east), F64(town.north))))
+  print_drawing(polyline.rank_drawing([markers], marker => (marker.x, marker.y)))
+
+  chain = hill.map(((x, y)) => Beacon { x, y })
+  print_drawing_indices(polyline.rank_drawing([chain], beacon => (beacon.x, beacon.y)))
+
+  print_drawing(polyline.rank_drawing([hill.map(pair => pair.1)], height => {
+    time += 1.0
+    (time, height)
+  }))
 }
 END
 
 # A release only checks what the program reaches, so a new function has to be called above.
 names=$(sed -En 's/^pub (inline )?fn ([[:alnum:]_]+\.)?([[:alnum:]_]+).*/\3/p' \
-  "$package/polyline.stet")
+  "$package/polyline.stet" "$package/drawing.stet")
 test -n "$names"
 for name in $names; do
   grep -q "\.$name(" src/main.stet || { echo "the program doesn't call $name"; exit 1; }
@@ -68,4 +90,11 @@ indices='[0, 2, 4] [0, 2, 3, 4]
 [Infinity, 0, 8, 3, Infinity]'
 all="$indices
 3 4"
-printf '%s\n' "$all" "$all" "$all" "$indices" "$all" | diff - printed.txt
+printf '%s\n' "$all" "$all" "$all" "$indices" "$all" > expected.txt
+
+indices='[[0, 2, 4]] [[0, 2, 3, 4]]
+[[Infinity, 0, 8, 3, Infinity]] 2'
+all="$indices
+[3, 4]"
+printf '%s\n' "$all" "$all" "$all" "$indices" "$all" >> expected.txt
+diff expected.txt printed.txt
