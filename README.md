@@ -2,7 +2,8 @@
 
 A Stet package that ranks a polyline's vertices once, by Visvalingam's effective area, and then gives
 nested simplifications for any point budget or area tolerance. A map can redraw a coastline at each
-zoom level, and a handwriting app can fit a pen stroke into a small message.
+zoom level, and a handwriting app can fit a pen stroke into a small message. It can also rank a
+[whole drawing](#a-whole-drawing), with one budget and borders that stay joined.
 
 Add it to your project with `stet add PATH_TO_THIS_FOLDER geo/polyline`. Keep your own point type,
 and pass a function that gives its coordinates:
@@ -57,6 +58,57 @@ vertex's effective area if that's larger.
 - Ranking takes n log n time, and the ranks take 16 bytes a point. A query works out no areas, and
   its time depends on how many points it returns. On a million points, ranking took 0.2 to 1.4 s, or
   2.4 s with coordinates hundreds of powers of ten apart. A query for 500 of them took about 5 µs.
+
+## A whole drawing
+A drawing is a list of lines that are ranked together. These two regions share a border, from (0, 0)
+to (0, 6), and lose its points at the same time:
+
+```stet
+import geo/polyline
+
+fn main() {
+  regions: List<List<(Int, Int)>> = [
+    [(0, 0), (0, 2), (1, 4), (0, 6), (-6, 6), (-6, 0), (0, 0)],
+    [(6, 0), (6, 6), (0, 6), (1, 4), (0, 2), (0, 0), (6, 0)],
+  ]
+
+  drawing = polyline.rank_drawing(regions, ((x, y)) => (F64(x), F64(y)))
+
+  // Both lose (0, 2), so a budget of 13 gets 12 points.
+  Console.print("{drawing.indices_by_budget(13)}")  // [[0, 2, 3, 4, 5, 6], [0, 1, 2, 3, 5, 6]]
+
+  // Each keeps both ends of the border, and four points in all.
+  Console.print("{drawing.indices_by_tolerance(100.0)}")  // [[0, 3, 5, 6], [0, 2, 5, 6]]
+  Console.print("{drawing.fewest_points()}")  // 8
+}
+```
+
+Each answer has one list for each line, in the order given, even for an empty line.
+
+| Call | What it does |
+|-|-|
+| `rank_drawing(lines, coordinates)` | Returns a `RankedDrawing`, which holds the lines. It fails with `NotFiniteInDrawing { line, index }` at the first line with an infinite or NaN coordinate, and its first such point. |
+| `drawing.by_budget(n)` | Returns the lines after the fewest steps that leave at most `n` points in all, or after all the steps if they can't. A shared place counts in each of its lines. |
+| `drawing.by_tolerance(area)` | Returns the lines without the points whose effective area is below `area`. Passing NaN panics. |
+| `drawing.indices_by_budget(n)`, `drawing.indices_by_tolerance(area)` | The same, as indices in each of `drawing.lines`. |
+| `drawing.effective_areas()` | Returns each point's effective area. It's infinite if the point is never removed. |
+| `drawing.fewest_points()` | Returns how many points are left after all the steps, which is the smallest budget that can be met. |
+
+- Two points are at the same place if their coordinates are exactly equal, and 0 equals -0. A place
+  is *shared* if two or more lines have a point there. Lines that only come close, or that cross
+  between their points, aren't joined.
+- A shared place is a *border place* if each of its lines has just one point there, which isn't an
+  endpoint, and they all pass it between the same two places, in either direction. Its points are
+  removed together, in one step. Any other shared place is a *junction*, and is never removed. This
+  is decided once, on the lines as given.
+- A *ring* is a line of four or more points that ends where it starts. No step leaves one with under
+  four points, so along its borders, its neighbours keep those points too.
+- Each step is the allowed one with the smallest triangle in the whole drawing. Ties go to the
+  earliest line and then the earliest point, and a border place counts where it first appears.
+  Simplified lines may still cross.
+- Ranking takes n log n time, however many lines share a place. A query works out no areas, and its
+  time depends on the points and lines that it returns. On a million points in 100,000 lines, ranking
+  took 0.2 to 0.6 s and up to 300 MB, and a query for all of them took about 30 ms.
 
 ## What's proved, and what's tested
 These are proved for lines of any length. The package is generic, and its proofs are checked for a
