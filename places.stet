@@ -15,13 +15,7 @@ pub fn vertices_of(lines: [List<Point>]) -> List<Vertex> {
 
   var vertices = List<Vertex>()
   for line, points in lines {
-    invariant vertices.size == lines[..line].sum(earlier => earlier.size) and are_in_order(vertices)
-    invariant every vertex: Vertex {
-      vertices.has(vertex) == (is_in(lines, vertex) and vertex.line < line)
-    }
-
     for index in 0..points.size {
-      invariant vertices.size == lines[..line].sum(earlier => earlier.size) + index
       invariant are_in_order(vertices)
       invariant every vertex: Vertex {
         vertices.has(vertex) == (is_in(lines, vertex) and comes_before(vertex, line, index))

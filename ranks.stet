@@ -66,13 +66,8 @@ pub fn Ranks.indices_after(self, count: Size) -> List<List<Size>> {
   }
 
   left = @order[@removed_by(count)..]
-  prove every vertex: Vertex {
-    left.has(vertex) == (places.is_in(@positions, vertex) and @schedule.step_of(vertex) >= count)
-  }
-
   lines = by_line(left, @schedule.steps.size)
   prove every line, indices in lines { indices == left_after(@schedule.steps[line], count) } by {
-    prove every index in indices { left.has(Vertex { line, index }) }
     prove every index in 0..@schedule.steps[line].size {
       indices.has(index) == left.has(Vertex { line, index })
     }
@@ -109,7 +104,6 @@ fn by_line(vertices: [Vertex], line_count: Size) -> List<List<Size>> {
 
   for line in 0..line_count {
     invariant lines.size == line_count and are_dealt(vertices, lines)
-    invariant every done in 0..line { lines[done].sorted((a, b) => a < b) }
 
     lines[line].sort_by_int(index => index)
   }
@@ -153,10 +147,6 @@ proof fn are_left(steps: [Size], count: Int, indices: [Size]) {
     steps[index] >= count and left_after(steps, count).has(index)
   }
 
-  prove every index in left_after(steps, count) {
-    steps[index] >= count and indices.any(other => other == index)
-  }
-
   same_members_sorted(indices, left_after(steps, count), (a, b) => a < b)
 }
 
@@ -165,7 +155,4 @@ proof fn more_steps_leave_no_more(ranks: Ranks, fewer: Size, more: Size) {
 
   about ranks.size_after(fewer), ranks.size_after(more)
   claim ranks.size_after(more) <= ranks.size_after(fewer)
-
-  spec at = ranks.removed_by(more)
-  prove at == ranks.order.size or ranks.schedule.step_of(ranks.order[at]) >= fewer
 }

@@ -26,10 +26,6 @@ pub fn Schedule.of(lines: [List<Point>]) -> Schedule {
   var groups = places.groups_of(lines)
   var tournament = Tournament.new(points.size)
   for leader, group in groups {
-    invariant every other in 0..points.size {
-      if tournament.has(other) { groups[other].size > 0 }
-    }
-
     if not group.is_empty() {
       tournament.put(leader, removal.area_at(points, links, leader))
     }
@@ -38,15 +34,13 @@ pub fn Schedule.of(lines: [List<Point>]) -> Schedule {
   var steps = lines.map(line => List<Size>.filled(line.size, no_step)), areas = List<F64>()
   var spare = lines.map(line => if is_ring(line) { line.size - 4 } else { line.size })
   while tournament.winner() is some(smallest) {
-    invariant are_in_range(links, points.size) and groups.size == points.size == tournament.size
+    // The rules hold after every step, since each removes a whole group that its lines can spare.
+    invariant keeps_joins(lines, steps) and can_spare(lines, steps, spare)
     invariant every group in groups { places.is_group(lines, group) }
     invariant every other in 0..points.size {
       if tournament.has(other) { groups[other].size > 0 }
     }
 
-    invariant areas.size + groups.count(group => group.size > 0) <= points.size
-    invariant are_taken(steps, areas.size) and never_fall(areas)
-    invariant keeps_joins(lines, steps) and can_spare(lines, steps, spare)
     decreases groups.count(group => group.size > 0)
 
     // A ring never gets a point back, so a group that it holds now is held for good.
@@ -75,6 +69,8 @@ pub fn Schedule.area_of(self, step: Size) -> F64 {
   if step == no_step { F64.infinity() } else { @areas[step] }
 }
 
+// Records that a group goes in this step. `spare` is how many more points each line may lose, and
+// `lines` is only for the proof.
 fn remove(
   group: [Vertex],
   step: Size,
@@ -89,7 +85,6 @@ fn remove(
 
   for at, vertex in group {
     invariant has_shape(lines, steps) and are_taken(steps, step + 1)
-    invariant can_spare(lines, steps, spare)
     invariant every later in at..group.size { spare[group[later].line] > 0 }
     invariant every other: Vertex {
       if places.is_in(lines, other) {
