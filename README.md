@@ -36,7 +36,7 @@ fn main() {
 | `line.indices_by_budget(n)`, `line.indices_by_tolerance(area)` | The same, as indices in `line.points`, so no point is copied. |
 | `line.effective_areas()` | Returns each point's effective area. An endpoint's is infinite. |
 
-`stet add` reports unproved guards and a loop that may not end. The package's claims rule those out,
+`stet add` reports unproved guards and loops that may not end. The package's claims rule those out,
 and `stet prove deps` checks that. Your code can call the package under `must only panic explicitly`,
 but not under `must not panic`, so write `claim never panics` on your own function instead.
 
@@ -111,7 +111,7 @@ Each answer has one list for each line, in the order given, even for an empty li
   took 0.2 to 0.6 s and up to 300 MB, and a query for all of them took about 30 ms.
 
 ## What's proved, and what's tested
-These are proved for lines of any length. The package is generic, and its proofs are checked for a
+These are proved for single lines of any length. The package is generic, and its proofs are checked for a
 few point types and coordinate functions, which allow any coordinates.
 - Every result has both endpoints, and only the line's own points, in order and once each.
 - A budget gets exactly that many points, but no fewer than the endpoints and no more than the line.
@@ -126,17 +126,35 @@ few point types and coordinate functions, which allow any coordinates.
 - The removals come to an end, and no index or sum in the package can panic.
 - A query by budget or by tolerance measures no triangle.
 
+These are proved for drawings of any size, taking the standard library's claims as given:
+- Wherever two lines have a point at the same place, every result keeps both points or neither.
+- Every result has a list for each line, with both its endpoints, and only its own points, in order
+  and once each. Every ring keeps at least four.
+- Of any two results from one drawing, the one with fewer points is contained in the other.
+- No result has fewer points than `fewest_points()`. A smaller budget gets exactly that many, and any
+  other gets the finest result that fits it.
+- A tolerance keeps exactly the points whose effective area is at least that, and no area is NaN or
+  negative.
+- `rank_drawing` fails exactly when a coordinate isn't finite, and names the first such line and its
+  first such point.
+- The steps come to an end, and no query measures a triangle.
+
 This is checked at run time, on every call:
-- A tolerance isn't NaN. A test sees both queries panic on one.
+- A tolerance isn't NaN. Tests see each query by tolerance panic on one.
 
 These are only tested:
 - That a triangle's area is the nearest F64. It's compared bit for bit with big integers, with the
   corners in every order: on mixed sizes, slivers, ties in rounding, and both ends of an F64's range.
   Whole lines are compared with a second slow way, in slow.tests, which uses none of the package.
+- Which steps a drawing allows, their order and their areas, and so that junctions stay and that
+  `fewest_points()` is as small as the rules allow. The proofs would hold even if no point ever went.
+  Generated tangles of borders and rings are compared with the slow way in slow_drawing.tests, at
+  every budget and tolerance.
 - The speed. test/scale.stet times long lines of five shapes. Ranking has 30 seconds, which rules out
   quadratic time but doesn't show n log n. A thousand small budgets, or a thousand large tolerances,
-  have to take less than five queries for the whole line do.
-- The 16 bytes a point. Tests count what the removals allocate, and what a ranked line holds.
-- The example above. test/readme.sh releases it in a new project, and checks what it prints.
+  have to take less than five queries for the whole line do. test/scale_drawing.stet ranks six
+  drawings of a million points within the same limit, and times small queries on one of them.
+- A single line's 16 bytes a point. Tests count what the removals allocate, and what the line holds.
+- The examples above. test/readme.sh releases each in a new project, and checks what it prints.
 - That your program can be released. test/release.sh releases one that calls every function, with
   points that are plain, own or borrow text, or can't be copied.
