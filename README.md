@@ -109,6 +109,8 @@ Each answer has one list for each line, in the order given, even for an empty li
 - Ranking takes n log n time, however many lines share a place. A query works out no areas, and its
   time depends on the points and lines that it returns. On a million points in 100,000 lines, ranking
   took 0.2 to 0.6 s and up to 300 MB, and a query for all of them took about 30 ms.
+- The first `stet release` of a program that ranks drawings takes about a minute, since it proves
+  some of the package's claims again. Later ones reuse those proofs.
 
 ## What's proved, and what's tested
 These are proved for single lines of any length. The package is generic, and its proofs are checked for a
