@@ -1,7 +1,10 @@
 # Notes
 
 ## Open questions
-None.
+- Is it right that a pin at a border place keeps the other lines' points there too? The ticket says
+  that a pin belongs to the point and not to its coordinates, and doesn't mention borders. But if the
+  other lines lost that place, the border would come apart, which rule 11 forbids. So for now they
+  all keep it, and one pin costs the budget a point for each line on that border.
 
 ## Rules that must always hold
 These hold for a single line and for each line of a drawing, unless they say which.
@@ -13,20 +16,23 @@ These hold for a single line and for each line of a drawing, unless they say whi
 4. Asking for more detail only adds points. It never takes one away.
 5. Every result is what I'd get by removing the smallest triangle's vertex, one at a time, and no
    vertex's recorded area is below that of one removed before it. In a drawing, that's the smallest
-   of the steps that are allowed in any line, and a border place's points go in one step.
+   of the steps that are allowed in any line, and a border place's points go in one step. No step
+   that would remove a pinned point is allowed.
 6. A coordinate that isn't finite is refused, and I'm told which point has it, and in a drawing,
-   which line. Any other line or drawing is ranked.
+   which line, whether it's pinned or not. Any other line or drawing is ranked.
 7. A long line or a large drawing doesn't keep me waiting: ranking takes n log n time, even if
-   thousands of lines share a place, and a query works out no areas. A query that returns few points
-   and lines is quick, whether it's by a budget or by a tolerance.
+   thousands of lines share a place or I pin any number of points, and a query works out no areas. A
+   query that returns few points and lines is quick, whether it's by a budget or by a tolerance.
 8. A triangle's area is the F64 nearest to its true area, however far apart its corners are and
    whichever way I drew the line.
 9. A NaN tolerance never gets an answer.
 10. I can release a program that uses the package, whatever my point type.
 11. Lines that meet in a drawing never come apart: in every result, a shared place is kept by all of
-    its lines or by none. A junction is always kept.
+    its lines or by none. A junction is always kept, and so is a border place that any line pins.
 12. Every ring in a drawing keeps at least four points.
 13. Every answer about a drawing has one list for each of my lines, in my order, even the empty ones.
+14. A point that I pinned in a drawing is in every result, however little I ask for.
+15. If I pin nothing, every answer is as it would be if there were no such thing as a pin.
 
 ## Other rules
 - A point whose effective area is exactly the tolerance is kept, so a tolerance of 0 or less keeps
@@ -44,3 +50,4 @@ These hold for a single line and for each line of a drawing, unless they say whi
 - A ring that's ranked as a single line isn't special, so a budget under four leaves it no area.
 - A ring's four points include both copies of its endpoint, and needn't enclose any area.
 - Two rings that run along the same border, but start at different places on it, keep both places.
+- A drawing that's refused isn't asked about its pins.
