@@ -21,9 +21,13 @@ NotFiniteInDrawing is Shown {
 // Ranks all of a drawing's points together, in n log n time. `coordinates` gives a point's x and y
 // on a flat plane, and is called once for each point. Lines only meet where they have points whose
 // coordinates are exactly equal.
+//
+// `is_pinned` is also called once for each point, and says whether every result has to keep it. A
+// pin on a border keeps that place in all of the border's lines, so that they stay joined.
 pub fn rank_drawing<P>(
   take lines: List<List<P>>,
   coordinates: fn(P) -> (F64, F64),
+  is_pinned: fn(P) -> Bool = never_pinned,
 ) -> RankedDrawing<P> fails NotFiniteInDrawing {
   claim fails == any points in old lines {
     any point in points { not is_finite(coordinates(point)) }
@@ -60,8 +64,12 @@ pub fn rank_drawing<P>(
     }
   }
 
-  RankedDrawing { lines, ranks: Ranks.of(positions) }
+  pins = lines.map(points => points.map(is_pinned))
+  RankedDrawing { lines, ranks: Ranks.of(positions, pins) }
 }
+
+// What `rank_drawing` asks of each point, unless it's given an `is_pinned`.
+pub fn never_pinned<P>(_point: P) -> Bool { false }
 
 // Returns how many points the coarsest result has, which is the smallest budget that can be met.
 pub fn RankedDrawing.fewest_points(self) -> Size { @ranks.fewest_points() }

@@ -18,11 +18,11 @@ pub type Ranks {
     }
   }
 
-// The points have to be finite.
-pub fn Ranks.of(lines: [List<Point>]) -> Ranks {
+// The points have to be finite. `pins` says whether each point of each line is pinned.
+pub fn Ranks.of(lines: [List<Point>], pins: [List<Bool>]) -> Ranks {
   claim identical(result.positions, lines)
 
-  schedule = Schedule.of(lines)
+  schedule = Schedule.of(lines, pins)
   var order = places.vertices_of(lines)
   order.sort_by_int(vertex => schedule.step_of(vertex))
   Ranks { positions: proof_only(lines), schedule, order }

@@ -14,8 +14,8 @@ pub data Schedule { steps: List<List<Size>>, areas: List<F64> }
 pub const no_step = 1 << 56
 
 // Of steps whose triangles tie, the one that has the earliest point of the earliest line goes
-// first. The points have to be finite.
-pub fn Schedule.of(lines: [List<Point>]) -> Schedule {
+// first. The points have to be finite. `pins` says whether each point of each line is pinned.
+pub fn Schedule.of(lines: [List<Point>], pins: [List<Bool>]) -> Schedule {
   claim result.is_well_formed() and is_safe(lines, result.steps)
   claim terminates
 
@@ -43,9 +43,10 @@ pub fn Schedule.of(lines: [List<Point>]) -> Schedule {
 
     decreases groups.count(group => group.size > 0)
 
-    // A ring never gets a point back, so a group that it holds now is held for good.
+    // A ring never gets a point back, so a group that it holds now is held for good. A pin holds
+    // its whole group too, or a border would come apart there.
     group = replace(edit groups[smallest.vertex], [])
-    if group.all(vertex => spare[vertex.line] > 0) {
+    if group.all(vertex => spare[vertex.line] > 0 and not pins[vertex.line][vertex.index]) {
       remove(group, areas.size, edit steps, edit spare, proof_only(lines))
       areas.push(max(areas.last() else 0.0, smallest.area))
       close_gap(points, groups, edit links, edit tournament, smallest.vertex)

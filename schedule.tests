@@ -1,7 +1,8 @@
 import ./slow_drawing { Lines, Pair }
 
 fn schedule_of(lines: Lines) -> Schedule {
-  Schedule.of(lines.map(line => line.map(((x, y)) => Point { x, y })))
+  pins = lines.map(line => line.map(_ => false))
+  Schedule.of(lines.map(line => line.map(((x, y)) => Point { x, y })), pins)
 }
 
 fn expect_slow_steps(lines: Lines) {

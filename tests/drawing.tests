@@ -2,8 +2,7 @@ import polyline { NotFiniteInDrawing, RankedDrawing }
 import ../panics { panic_of }
 import ../slow
 import ../slow_drawing { Lines, Pair }
-
-type Indices = List<List<Size>>
+import ./queries { Indices, expect_budget, expect_tolerance }
 
 const inf = F64.infinity()
 
@@ -13,21 +12,7 @@ fn on_grid(lines: [List<(Int, Int)>]) -> RankedDrawing<Pair> {
   ranked(lines.map(line => line.map(((x, y)) => (F64(x), F64(y)))))
 }
 
-fn points_at(lines: Lines, indices: Indices) -> Lines {
-  List.filled_by(lines.size, line => indices[line].map(index => lines[line][index]))
-}
-
 fn size_of(indices: Indices) -> Int { indices.sum(line => line.size) }
-
-fn expect_budget(drawing: RankedDrawing<Pair>, budget: Int, indices: Indices) {
-  expect drawing.indices_by_budget(budget) == indices
-  expect drawing.by_budget(budget) == points_at(drawing.lines, indices)
-}
-
-fn expect_tolerance(drawing: RankedDrawing<Pair>, tolerance: F64, indices: Indices) {
-  expect drawing.indices_by_tolerance(tolerance) == indices
-  expect drawing.by_tolerance(tolerance) == points_at(drawing.lines, indices)
-}
 
 test "one budget covers all the lines" {
   drawing = on_grid([
