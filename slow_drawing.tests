@@ -12,7 +12,12 @@ pub data History { stages: List<List<List<Size>>>, areas: List<List<F64>> }
 
 type Kind = unshared | border | junction
 
-pub fn history(lines: Lines, area_of: fn(Pair, Pair, Pair) -> F64) -> History {
+// `pinned` has the line and the index of each pinned point.
+pub fn history(
+  lines: Lines,
+  area_of: fn(Pair, Pair, Pair) -> F64,
+  pinned: [(Size, Size)] = [],
+) -> History {
   kinds = lines.map(line => line.map(place => kind_of(lines, place)))
   var left = lines.map(line => List<Size>.filled_by(line.size, i => i))
   var areas = lines.map(line => line.map(_ => F64.infinity()))
@@ -28,6 +33,7 @@ pub fn history(lines: Lines, area_of: fn(Pair, Pair, Pair) -> F64) -> History {
           :junction => continue
         }
 
+        if going.any(point => pinned.has(point)) { continue }
         if going.any(((other, _)) => is_ring(lines[other]) and left[other].size <= 4) { continue }
         area = area_of(points[kept[at - 1]], points[kept[at]], points[kept[at + 1]])
         if best.is_empty() or area < smallest { (best, smallest) = (going, area) }

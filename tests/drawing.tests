@@ -2,7 +2,7 @@ import polyline { NotFiniteInDrawing, RankedDrawing }
 import ../panics { panic_of }
 import ../slow
 import ../slow_drawing { Lines, Pair }
-import ./queries { Indices, expect_budget, expect_tolerance }
+import ./queries { expect_budget, expect_history, expect_tolerance }
 
 const inf = F64.infinity()
 
@@ -11,8 +11,6 @@ fn ranked(lines: Lines) -> RankedDrawing<Pair> { polyline.rank_drawing(lines, pa
 fn on_grid(lines: [List<(Int, Int)>]) -> RankedDrawing<Pair> {
   ranked(lines.map(line => line.map(((x, y)) => (F64(x), F64(y)))))
 }
-
-fn size_of(indices: Indices) -> Int { indices.sum(line => line.size) }
 
 test "one budget covers all the lines" {
   drawing = on_grid([
@@ -133,24 +131,8 @@ test "coordinates are asked for once, in order, and never by a query" {
 
 fn expect_slow_results(lines: Lines, area_of: fn(Pair, Pair, Pair) -> F64) {
   drawing = ranked(lines)
-  history = slow_drawing.history(lines, area_of)
-  coarsest = history.stages[history.stages.size - 1]
-  expect drawing.lines == lines and drawing.fewest_points() == size_of(coarsest)
-  for budget in -1..=size_of(history.stages[0]) + 1 {
-    fitting = history.stages.first_where(stage => size_of(stage) <= budget)
-    expect_budget(drawing, budget, fitting else coarsest)
-  }
-
-  expect drawing.effective_areas() == history.areas
-  for area in history.areas.flat_map(line => line) + [-1.0, -0.0] {
-    for tolerance in [area, area.nextafter(inf)] {
-      expect_tolerance(drawing, tolerance, history.areas.map(line => reaching(line, tolerance)))
-    }
-  }
-}
-
-fn reaching(areas: [F64], tolerance: F64) -> List<Size> {
-  List<Size>.filled_by(areas.size, i => i).filter(index => areas[index] >= tolerance)
+  expect drawing.lines == lines
+  expect_history(drawing, slow_drawing.history(lines, area_of))
 }
 
 test "tangles of borders and rings match the slow way" (seed: u32) {

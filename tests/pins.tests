@@ -1,5 +1,7 @@
 import polyline { NotFiniteInDrawing, RankedDrawing }
-import ./queries { expect_budget, expect_tolerance }
+import random
+import ../slow_drawing { Lines, Pair }
+import ./queries { expect_budget, expect_history, expect_tolerance }
 
 data Spot { x: F64, y: F64, is_pinned: Bool }
 
@@ -145,4 +147,63 @@ test "pins are asked for once, in order, and never by a query" {
   expect drawing.by_budget(0) == [[1, 2, 4], [], [5]]
   expect drawing.by_tolerance(1.0) == drawing.by_budget(0)
   expect asked == [1, 2, 3, 4, 5] and placed == asked
+}
+
+// Returns the line and the index of each point.
+fn every_point(lines: Lines) -> List<(Size, Size)> {
+  var points = List<(Size, Size)>()
+  for line, pairs in lines {
+    for index in 0..pairs.size { points.push((line, index)) }
+  }
+
+  points
+}
+
+fn ranked_with(lines: Lines, pinned: [(Size, Size)]) -> RankedDrawing<Spot> {
+  var spots = lines.map(line => line.map(((x, y)) => Spot { x, y, is_pinned: false }))
+  for (line, index) in pinned { spots[line][index].is_pinned = true }
+  ranked(spots)
+}
+
+fn expect_slow_results(lines: Lines, pinned: [(Size, Size)]) {
+  history = slow_drawing.history(lines, slow_drawing.grid_area, pinned)
+  expect_history(ranked_with(lines, pinned), history)
+}
+
+test "tangles with no pins, a few, many or all match the slow way" (seed: u32) {
+  lines = slow_drawing.tangle(seed)
+  var rng = random.new(seed)
+  for percent in [0, 5, 20, 50, 100] {
+    expect_slow_results(lines, every_point(lines).filter(_ => rng.below(100) < percent))
+  }
+}
+
+test "every way to pin a ring and a line along its border matches the slow way" {
+  ring: List<Pair> = [(0.0, 0.0), (2.0, 0.0), (3.0, 1.0), (2.0, 2.0), (0.0, 2.0), (0.0, 0.0)]
+  coast = ring[..5].reversed()
+  lines: Lines = if each(true, false) { [ring, coast] } else { [coast, ring] }
+  inner = every_point(lines).filter(((line, index)) => 0 < index < lines[line].size - 1)
+  for code in 0..1 << inner.size {
+    chosen = List.filled_by(inner.size, bit => bit).filter(bit => (code >> bit) % 2 == 1)
+    expect_slow_results(lines, chosen.map(bit => inner[bit]))
+  }
+}
+
+// This needs no slow way. Such a point is an endpoint, a junction, or one that a ring holds.
+test "pinning points that already stay changes nothing" (seed: u32) {
+  lines = slow_drawing.tangle(seed)
+  plain = polyline.rank_drawing(lines, pair => pair)
+  coarsest = plain.indices_by_budget(0)
+  drawing = ranked_with(lines, every_point(lines).filter(((line, i)) => coarsest[line].has(i)))
+  expect drawing.effective_areas() == plain.effective_areas()
+  expect drawing.fewest_points() == plain.fewest_points()
+  for budget in 0..=lines.sum(line => line.size) {
+    expect_budget(drawing, budget, plain.indices_by_budget(budget))
+  }
+}
+
+test "a route of 2,049 points keeps all 40 of its stops within a budget of 200" {
+  route = List.filled_by(2049, i => Spot { ..at(i, (i / 8).pow(2) % 97), is_pinned: i % 51 == 25 })
+  kept = ranked([route]).by_budget(200)[0]
+  expect kept.size == 200 and kept.count(spot => spot.is_pinned) == 40
 }
