@@ -1,6 +1,6 @@
 // Ranks drawings of about a million points, in the shapes that are likeliest to be slow, and prints
-// the times. Only a ranking that isn't n log n, or a query that reads the whole drawing, can be
-// slow enough to fail.
+// the times, with and without pins. Only a ranking that isn't n log n, or a query that reads the
+// whole drawing, can be slow enough to fail.
 import polyline { RankedDrawing }
 import random
 
@@ -107,6 +107,59 @@ fn try_shape(shape: Shape) {
   if shape is :frontier { try_small_queries(drawing, whole) }
 }
 
+// Returns the time that ranking took too. The points are numbered from 0, line by line.
+fn rank_pinned(lines: [List<Pair>], is_pinned: fn(Int) -> Bool) -> (RankedDrawing<Pair>, Duration) {
+  var number = -1
+  start = Clock.monotonic()
+  drawing = polyline.rank_drawing(
+    lines,
+    point => point,
+    _ => {
+      number += 1
+      is_pinned(number)
+    },
+  )
+
+  (drawing, Clock.monotonic() - start)
+}
+
+fn try_pins(shape: Shape) {
+  lines = List.filled_by(shape.lines, number => line_of(shape, number))
+  size = size_of(lines)
+  (full, all) = rank_pinned(lines, _ => true)
+  ensure(full.by_budget(0) == lines, "pinning every point keeps them all")
+
+  // Along a border, these are the last points of each step to be looked at.
+  from = size - lines[lines.size - 1].size
+  (drawing, last) = rank_pinned(lines, number => number >= from and (number - from) % 2 == 1)
+  kept = drawing.indices_by_budget(0)[lines.size - 1]
+  ensure(kept.count(index => index % 2 == 1) == (size - from) / 2, "every pin is kept")
+
+  Console.print("  ranking with all pinned {all}, with half of the last line pinned {last}")
+  ensure(all < 30s and last < 30s, "ranking with pins is quick")
+}
+
+// Each of the 100 pins holds a point in both lines, and the batch returns about 330,000 points.
+fn try_small_pinned_queries() {
+  lines = List.filled_by(2, number => line_of(:frontier, number))
+  (drawing, _) = rank_pinned(lines, number => number < 500_000 and number % 5000 == 7)
+  whole = best_time(() => ensure(drawing.by_tolerance(0.0) == lines, "every point is kept"))
+  small = best_time(() => {
+    for budget in 204..704 {
+      ensure(size_of(drawing.by_budget(budget)) == budget - budget % 2, "points go in pairs")
+      ensure(size_of(drawing.by_tolerance(F64.infinity())) == 204, "only pins and ends are left")
+    }
+  })
+
+  Console.print("1,000 small queries with pins {small}, all the points {whole}")
+  ensure(small < whole * 5, "a small query with pins doesn't read the whole drawing")
+}
+
 fn main() {
-  for shape in Shape.all { try_shape(shape) }
+  for shape in Shape.all {
+    try_shape(shape)
+    try_pins(shape)
+  }
+
+  try_small_pinned_queries()
 }
