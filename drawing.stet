@@ -49,6 +49,14 @@ pub fn rank_drawing<P>(
     }
   }
 
+  claim if succeeds {
+    every line, points in result.lines {
+      every index, point in points {
+        if is_pinned(point) { result.ranks.never_removes(line, index) }
+      }
+    }
+  }
+
   positions = lines.map(points => points.map(point => {
     (x, y) = coordinates(point)
     Point { x, y }

@@ -73,27 +73,41 @@ fn drawn<P>(drawing: RankedDrawing<P>, detail: Detail) -> List<List<Size>> {
 
 spec fn point_count(lines: [List<Size>]) -> Int { lines.sum(indices => indices.size) }
 
-pub fn drawing_of(lines: [List<(F64, F64)>]) -> RankedDrawing<(F64, F64)> {
+pub data Spot { place: (F64, F64), is_pinned: Bool }
+
+// Any of these points may be pinned, or none.
+pub fn drawing_of(lines: [List<Spot>]) -> RankedDrawing<Spot> {
+  polyline.rank_drawing(lines, spot => spot.place, spot => spot.is_pinned)
+}
+
+// This has `rank_drawing` proved for a call that leaves out `is_pinned` too.
+pub fn unpinned_drawing_of(lines: [List<(F64, F64)>]) -> RankedDrawing<(F64, F64)> {
   polyline.rank_drawing(lines, point => point)
 }
 
-pub proof fn lines_stay_joined(
-  lines: [List<(F64, F64)>],
-  detail: Detail,
-  one: Vertex,
-  other: Vertex,
-) {
+pub proof fn pinned_point_stays(lines: [List<Spot>], detail: Detail, pin: Vertex) {
+  require pin.line < lines.size, pin.index < lines[pin.line].size
+  require lines[pin.line][pin.index].is_pinned
+  claim if drawing_of(lines) returns drawing { drawn(drawing, detail)[pin.line].has(pin.index) }
+  claim if drawing_of(lines) returns drawing {
+    drawing.effective_areas()[pin.line][pin.index] == F64.infinity()
+  }
+}
+
+pub proof fn lines_stay_joined(lines: [List<Spot>], detail: Detail, one: Vertex, other: Vertex) {
   require one.line < lines.size, one.index < lines[one.line].size
   require other.line < lines.size, other.index < lines[other.line].size
-  require one.line != other.line, lines[one.line][one.index] == lines[other.line][other.index]
+  require one.line != other.line
+  require lines[one.line][one.index].place == lines[other.line][other.index].place
   claim if drawing_of(lines) returns drawing {
     drawn(drawing, detail)[one.line].has(one.index)
       == drawn(drawing, detail)[other.line].has(other.index)
   }
 }
 
-pub proof fn ring_keeps_four_points(lines: [List<(F64, F64)>], detail: Detail, ring: Size) {
-  require ring < lines.size, lines[ring].size >= 4, lines[ring].first() == lines[ring].last()
+pub proof fn ring_keeps_four_points(lines: [List<Spot>], detail: Detail, ring: Size) {
+  require ring < lines.size, lines[ring].size >= 4
+  require lines[ring][0].place == lines[ring][lines[ring].size - 1].place
   claim if drawing_of(lines) returns drawing { drawn(drawing, detail)[ring].size >= 4 }
 }
 

@@ -1,7 +1,7 @@
 // A drawing's points in the order that they go, so that a query only looks at those that are left.
 
 import ./places { Vertex }
-import ./schedule { Schedule, is_safe, no_step }
+import ./schedule { Schedule, has_shape, is_safe, no_step }
 import ./triangle { Point }
 
 // `positions` is the points' coordinates, which only the claims need, so it takes no memory.
@@ -20,7 +20,13 @@ pub type Ranks {
 
 // The points have to be finite. `pins` says whether each point of each line is pinned.
 pub fn Ranks.of(lines: [List<Point>], pins: [List<Bool>]) -> Ranks {
+  proved require has_shape(lines, pins)
   claim identical(result.positions, lines)
+  claim every vertex: Vertex {
+    if places.is_in(lines, vertex) and pins[vertex.line][vertex.index] {
+      result.never_removes(vertex.line, vertex.index)
+    }
+  }
 
   schedule = Schedule.of(lines, pins)
   var order = places.vertices_of(lines)
@@ -109,6 +115,12 @@ fn by_line(vertices: [Vertex], line_count: Size) -> List<List<Size>> {
   }
 
   lines
+}
+
+pub spec fn Ranks.never_removes(self, line: Int, index: Int) -> Bool {
+  0 <= line < @schedule.steps.size
+    and 0 <= index < @schedule.steps[line].size
+    and @schedule.steps[line][index] == no_step
 }
 
 spec fn Ranks.size_after(self, count: Size) -> Int { @order.size - @removed_by(count) }

@@ -16,7 +16,9 @@ pub const no_step = 1 << 56
 // Of steps whose triangles tie, the one that has the earliest point of the earliest line goes
 // first. The points have to be finite. `pins` says whether each point of each line is pinned.
 pub fn Schedule.of(lines: [List<Point>], pins: [List<Bool>]) -> Schedule {
+  proved require has_shape(lines, pins)
   claim result.is_well_formed() and is_safe(lines, result.steps)
+  claim keeps_pins(lines, pins, result.steps)
   claim terminates
 
   // The lines are laid end to end. Their endpoints stay, so no triangle ever spans two of them.
@@ -36,6 +38,7 @@ pub fn Schedule.of(lines: [List<Point>], pins: [List<Bool>]) -> Schedule {
   while tournament.winner() is some(smallest) {
     // The rules hold after every step, since each removes a whole group that its lines can spare.
     invariant keeps_joins(lines, steps) and can_spare(lines, steps, spare)
+    invariant keeps_pins(lines, pins, steps)
     invariant every group in groups { places.is_group(lines, group) }
     invariant every other in 0..points.size {
       if tournament.has(other) { groups[other].size > 0 }
@@ -83,6 +86,11 @@ fn remove(
   proved require keeps_joins(lines, steps) and can_spare(lines, steps, spare)
   proved require every vertex in group { spare[vertex.line] > 0 }
   claim are_taken(steps, step + 1) and keeps_joins(lines, steps) and can_spare(lines, steps, spare)
+  claim every other: Vertex {
+    if places.is_in(lines, other) and not group.has(other) {
+      steps[other.line][other.index] == (old steps)[other.line][other.index]
+    }
+  }
 
   for at, vertex in group {
     invariant has_shape(lines, steps) and are_taken(steps, step + 1)
@@ -166,6 +174,15 @@ spec fn keeps_joins(lines: [List<Point>], steps: [List<Size>]) -> Bool {
     }
 }
 
+// Whether no pinned point goes.
+pub spec fn keeps_pins(lines: [List<Point>], pins: [List<Bool>], steps: [List<Size>]) -> Bool {
+  has_shape(lines, pins) and has_shape(lines, steps) and every vertex: Vertex {
+    if places.is_in(lines, vertex) and pins[vertex.line][vertex.index] {
+      steps[vertex.line][vertex.index] == no_step
+    }
+  }
+}
+
 // Whether each line can lose as many more points as `spare` says.
 spec fn can_spare(lines: [List<Point>], steps: [List<Size>], spare: [Int]) -> Bool {
   steps.size == spare.size == lines.size and every line, points in lines {
@@ -177,8 +194,9 @@ spec fn least_size(line: [Point]) -> Int {
   if line.size >= 4 and line[0] == line[line.size - 1] { 4 } else { 0 }
 }
 
-spec fn has_shape(lines: [List<Point>], steps: [List<Size>]) -> Bool {
-  steps.size == lines.size and every line, points in lines { steps[line].size == points.size }
+// Whether `items` has one item for each point of each line.
+pub spec fn has_shape<T: Exact>(lines: [List<Point>], items: [List<T>]) -> Bool {
+  items.size == lines.size and every line, points in lines { items[line].size == points.size }
 }
 
 spec fn are_in_range(links: [Link], size: Int) -> Bool {
