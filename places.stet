@@ -16,7 +16,6 @@ pub fn vertices_of(lines: [List<Point>]) -> List<Vertex> {
   var vertices = List<Vertex>()
   for line, points in lines {
     for index in 0..points.size {
-      invariant are_in_order(vertices)
       invariant every vertex: Vertex {
         vertices.has(vertex) == (is_in(lines, vertex) and comes_before(vertex, line, index))
       }

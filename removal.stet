@@ -35,8 +35,10 @@ pub fn remove_all(points: [Point]) -> List<Removal> {
   // The line keeps this list, which could be twice as large if it grew by itself.
   removals.reserve_exact(max(points.size - 2, 0))
   while tournament.winner() is some(smallest) {
-    // The removals so far are the slow way's, and the links and the tournament describe its line.
+    // The removals so far are the slow way's.
     invariant follows_model(points, removals)
+
+    // The links and the tournament describe the slow way's line.
     invariant are_linked(points.size, links, model.left_after(points, removals.size))
     invariant are_competing(points, tournament, model.left_after(points, removals.size))
     invariant effective_area
@@ -49,7 +51,6 @@ pub fn remove_all(points: [Point]) -> List<Removal> {
     proof model.finds_smallest(points, left, left.size - 1, at)
 
     effective_area = max(effective_area, smallest.area)
-    prove effective_area == model.next_area(points, removals.size)
     removals.push(Removal { vertex: smallest.vertex, area: effective_area })
     remove(points, edit links, edit tournament, smallest.vertex, proof_only(left), proof_only(at))
   }

@@ -38,6 +38,8 @@ pub fn Schedule.of(lines: [List<Point>], pins: [List<Bool>]) -> Schedule {
   while tournament.winner() is some(smallest) {
     // The rules hold after every step, since each removes a whole group that its lines can spare.
     invariant keeps_joins(lines, steps) and can_spare(lines, steps, spare)
+
+    // A step only changes its own group's points, and none of those is pinned.
     invariant keeps_pins(lines, pins, steps)
     invariant every group in groups { places.is_group(lines, group) }
     invariant every other in 0..points.size {
