@@ -72,6 +72,26 @@ fn main() {
     time += 1.0
     (time, height)
   }))
+
+  print_drawing(polyline.rank_drawing([hill], pair => pair, pair => polyline.never_pinned(pair)))
+
+  // Each of these pins the second point, which would otherwise be the first to go.
+  print_drawing(polyline.rank_drawing(
+    [towns],
+    town => (F64(town.east), F64(town.north)),
+    town => town.north == 2,
+  ))
+
+  print_drawing(polyline.rank_drawing([markers], m => (m.x, m.y), is_pinned: m => m.x == 1.0))
+
+  lights = hill.map(((x, y)) => Beacon { x, y })
+  print_drawing_indices(polyline.rank_drawing([lights], b => (b.x, b.y), b => b.x == 1.0))
+
+  var asked = 0
+  print_drawing(polyline.rank_drawing([hill], pair => pair, _ => {
+    asked = asked +% 1
+    asked == 2
+  }))
 }
 END
 
@@ -96,5 +116,11 @@ indices='[[0, 2, 4]] [[0, 2, 3, 4]]
 [[Infinity, 0, 8, 3, Infinity]] 2'
 all="$indices
 [3, 4]"
-printf '%s\n' "$all" "$all" "$all" "$indices" "$all" >> expected.txt
+printf '%s\n' "$all" "$all" "$all" "$indices" "$all" "$all" >> expected.txt
+
+indices='[[0, 1, 4]] [[0, 1, 2, 3, 4]]
+[[Infinity, Infinity, 4, 3, Infinity]] 3'
+all="$indices
+[3, 5]"
+printf '%s\n' "$all" "$all" "$indices" "$all" >> expected.txt
 diff expected.txt printed.txt
