@@ -3,7 +3,8 @@
 A Stet package that ranks a polyline's vertices once, by Visvalingam's effective area, and then gives
 nested simplifications for any point budget or area tolerance. A map can redraw a coastline at each
 zoom level, and a handwriting app can fit a pen stroke into a small message. It can also rank a
-[whole drawing](#a-whole-drawing), with one budget and borders that stay joined.
+[whole drawing](#a-whole-drawing), with one budget and borders that stay joined, and keep the points
+that you [pin](#pinning-points).
 
 Add it to your project with `stet add PATH_TO_THIS_FOLDER geo/polyline`. Keep your own point type,
 and pass a function that gives its coordinates:
@@ -88,6 +89,7 @@ Each answer has one list for each line, in the order given, even for an empty li
 | Call | What it does |
 |-|-|
 | `rank_drawing(lines, coordinates)` | Returns a `RankedDrawing`, which holds the lines. It fails with `NotFiniteInDrawing { line, index }` at the first line with an infinite or NaN coordinate, and its first such point. |
+| `rank_drawing(lines, coordinates, is_pinned)` | The same, but it never removes a [pinned](#pinning-points) point. The default is `never_pinned`. |
 | `drawing.by_budget(n)` | Returns the lines after the fewest steps that leave at most `n` points in all, or after all the steps if they can't. A shared place counts in each of its lines. |
 | `drawing.by_tolerance(area)` | Returns the lines without the points whose effective area is below `area`. Passing NaN panics. |
 | `drawing.indices_by_budget(n)`, `drawing.indices_by_tolerance(area)` | The same, as indices in each of `drawing.lines`. |
@@ -112,6 +114,48 @@ Each answer has one list for each line, in the order given, even for an empty li
 - The first `stet release` of a program that ranks drawings takes about a minute, since it proves
   some of the package's claims again. Later ones reuse those proofs.
 
+## Pinning points
+Some points matter for a reason that their triangle doesn't show, such as a bus stop on a straight
+road. To keep them, pass `rank_drawing` a second function, which says whether a point is pinned:
+
+```stet
+import geo/polyline
+
+data Waypoint { x: F64, y: F64, is_stop: Bool = false }
+
+fn main() {
+  route: List<Waypoint> = [
+    Waypoint { x: 0.0, y: 0.0 },
+    Waypoint { x: 1.0, y: 0.0, is_stop: true },
+    Waypoint { x: 2.0, y: 0.0 },
+    Waypoint { x: 3.0, y: 3.0 },
+    Waypoint { x: 4.0, y: 0.0 },
+  ]
+
+  drawing = polyline.rank_drawing(
+    [route],
+    point => (point.x, point.y),
+    is_pinned: point => point.is_stop,
+  )
+
+  // Without its pin, the stop would be the first point to go.
+  Console.print("{drawing.indices_by_budget(4)}")  // [[0, 1, 3, 4]]
+  Console.print("{drawing.indices_by_budget(0)}")  // [[0, 1, 4]]
+  Console.print("{drawing.effective_areas()}")  // [[Infinity, Infinity, 1.5, 4.5, Infinity]]
+}
+```
+
+- A pinned point is in every result, and its effective area is infinite. It's still a corner of its
+  neighbours' triangles, and counts toward a budget, toward `fewest_points()` and as one of a ring's
+  four.
+- A pin belongs to the point, so where a line passes a place twice, pinning one visit doesn't pin the
+  other. But a pin at a border place keeps that place in all of its lines, so that they stay joined.
+- Pinning a point that already stays changes nothing. Any number of points may be pinned, and ranking
+  and queries keep their time bounds.
+- `is_pinned` is called once for each point, while ranking, and never by a query.
+- `rank` takes no pins. To pin a single line's points, rank it as a drawing of one line, as above. If
+  it's a ring, it then keeps at least four.
+
 ## What's proved, and what's tested
 These are proved for single lines of any length. The package is generic, and its proofs are checked for a
 few point types and coordinate functions, which allow any coordinates.
@@ -128,7 +172,10 @@ few point types and coordinate functions, which allow any coordinates.
 - The removals come to an end, and no index or sum in the package can panic.
 - A query by budget or by tolerance measures no triangle.
 
-These are proved for drawings of any size, taking the standard library's claims as given:
+These are proved for drawings of any size and with any pins, taking the standard library's claims as
+given:
+- A pinned point is in every result, and its effective area is infinite. That's for an `is_pinned`
+  that only reads its point. One that keeps state is only tested.
 - Wherever two lines have a point at the same place, every result keeps both points or neither.
 - Every result has a list for each line, with both its endpoints, and only its own points, in order
   and once each. Every ring keeps at least four.
@@ -151,11 +198,14 @@ These are only tested:
 - Which steps a drawing allows, their order and their areas, and so that junctions stay and that
   `fewest_points()` is as small as the rules allow. The proofs would hold even if no point ever went.
   Generated tangles of borders and rings are compared with the slow way in slow_drawing.tests, at
-  every budget and tolerance.
+  every budget and tolerance, with no pins, a few, many and all.
+- That a pin keeps no more than it has to, and so that pinning nothing, or only points that already
+  stay, changes no answer. Also that `is_pinned` is called once for each point.
 - The speed. test/scale.stet times long lines of five shapes. Ranking has 30 seconds, which rules out
   quadratic time but doesn't show n log n. A thousand small budgets, or a thousand large tolerances,
   have to take less than five queries for the whole line do. test/scale_drawing.stet ranks six
-  drawings of a million points within the same limit, and times small queries on one of them.
+  drawings of a million points within the same limit, with and without pins, and times small queries
+  on one of them.
 - A single line's 16 bytes a point. Tests count what the removals allocate, and what the line holds.
 - The examples above. test/readme.sh releases each in a new project, and checks what it prints.
 - That your program can be released. test/release.sh releases one that calls every function, with
