@@ -157,36 +157,38 @@ fn main() {
   it's a ring, it then keeps at least four.
 
 ## What's proved, and what's tested
-These are proved for single lines of any length. The package is generic, and its proofs are checked for a
-few point types and coordinate functions, which allow any coordinates.
+The proofs cover lines and drawings of any size, with any coordinates and any pins. They're checked
+for a few point types, and take the standard library's claims as given. They assume that your
+`coordinates` and `is_pinned` only read their point. Functions that keep state are only tested.
+
+These are proved for a single line:
 - Every result has both endpoints, and only the line's own points, in order and once each.
 - A budget gets exactly that many points, but no fewer than the endpoints and no more than the line.
-- A tolerance keeps exactly the points whose effective area is at least that, so a larger one never
-  keeps more. A tolerance of 0 or less keeps them all.
-- Of any two results from one line, the one with fewer points is contained in the other.
 - Every result and every effective area is the one that the slow way in model.stet gives, by
   measuring all the triangles again for each removal. Both sides measure a triangle with the same
   function, whose accuracy is only tested.
-- No area is NaN or negative.
 - `rank` fails exactly when a coordinate isn't finite, and names the first such point.
-- The removals come to an end, and no index or sum in the package can panic.
-- A query by budget or by tolerance measures no triangle.
 
-These are proved for drawings of any size and with any pins, taking the standard library's claims as
-given:
-- A pinned point is in every result, and its effective area is infinite. That's for an `is_pinned`
-  that only reads its point. One that keeps state is only tested.
-- Wherever two lines have a point at the same place, every result keeps both points or neither.
+These are proved for a drawing:
 - Every result has a list for each line, with both its endpoints, and only its own points, in order
-  and once each. Every ring keeps at least four.
-- Of any two results from one drawing, the one with fewer points is contained in the other.
-- No result has fewer points than `fewest_points()`. A smaller budget gets exactly that many, and any
-  other gets the finest result that fits it.
-- A tolerance keeps exactly the points whose effective area is at least that, and no area is NaN or
-  negative.
+  and once each.
+- A pinned point is in every result, and its effective area is infinite.
+- Wherever two lines have a point at the same place, every result keeps both points or neither.
+- Every ring keeps at least four points. They may enclose no area, as when two pins are on the
+  straight side that it starts from.
+- No result has fewer points than `fewest_points()`, and a budget under that gets exactly that many.
+  Any other budget is never exceeded, and gets the finest of the drawing's results that fits. That
+  the right points go, and in the right order, is only tested.
 - `rank_drawing` fails exactly when a coordinate isn't finite, and names the first such line and its
   first such point.
-- The steps come to an end, and no query measures a triangle.
+
+These are proved for both:
+- Of any two results from one line or drawing, the one with fewer points is contained in the other.
+- A tolerance keeps exactly the points whose effective area is at least that, so a larger one never
+  keeps more.
+- No area is NaN or negative, so a tolerance of 0 or less keeps every point.
+- The removals come to an end, and no index or sum in the package can panic.
+- A query by budget or by tolerance measures no triangle.
 
 This is checked at run time, on every call:
 - A tolerance isn't NaN. Tests see each query by tolerance panic on one.
