@@ -35,3 +35,38 @@ a pin.
 6. **At extreme scales the shape is ignored, with no warning.** `(0,0) (1,9) (2,0) (3,0.1) (4,0)` at
    budget 3 keeps `[0, 2, 4]`, but scaled by 1e160 or 1e-170 it keeps `[0, 3, 4]`. Real maps and
    strokes are unlikely to meet this.
+
+## 2027-01-06, of a49f383: no bug found
+
+The code is the same as in the review above, so this one looked elsewhere.
+
+### What was tried
+- **Other targets.** A caller was released as JavaScript, as Wasm and as a Python library, and each
+  was compared with a new slow way that uses exact fractions. The input was 3,000 maps of regions
+  with holes, corners that touch, doubled lines and pins, 1,000 rings by `rank`, and 100,000
+  triangles that were slivers or of mixed and extreme sizes. Every area matched exactly, and so did
+  nine budgets and eight tolerances for each map and ring.
+- **Speed and memory.** Thirteen drawings of 250,000 and of a million points, including overlapping
+  routes and coordinates that a weak hash would confuse. A million took at most 1.7 s and 298 MiB in
+  all. A simpler million took up to 2.2 s in Wasm and 15 s in JavaScript.
+- **Other callers.** Releases that rank in a constant, keep a drawing in a web page's state, pass
+  stored functions, or reach the package both directly and through another package. Points that are
+  optionals, arrays, text, Maps, trees, empty records, types with claims, or ranked lines themselves.
+  Also the demo, and `stet publish`.
+
+### For the owner to decide
+These follow the written rules too, and are numbered after the six above.
+
+7. **Two copies of a road that differ a little can overshoot a budget.** Two routes along the same
+   1,000 points, `(i, sin i)`, get 200 at a budget of 200. If one route has every tenth point twice,
+   they get 304. If it lacks every tenth, they get 404, and if it lacks every other, 1,001. Each
+   difference makes junctions, so this would also meet a user who mixes a simplified layer with a
+   detailed one.
+8. **A border that's off by a rounding error comes apart, with no warning.** Add 1e-12 to each x of
+   the second of README.md's two regions. At budget 8 the first then loses `(0,6)` and the second
+   keeps it, which opens a gap six units wide. Layers that were projected separately could meet this.
+9. **Ranks can't be saved as JSON.** A record that holds a `RankedLine` can't be `Json`, so a program
+   that sends one to a page has to rank again there, or send `effective_areas()` and filter by hand.
+10. **`must only panic explicitly` refuses `drawing.by_budget(3)[0]`,** even for a drawing of one line,
+    which is README.md's way to pin a single line. Adding `claim never panics` doesn't help, though
+    that claim is proved once the `must` line is gone.
