@@ -1,20 +1,10 @@
-import polyline { NotFiniteInDrawing, RankedDrawing }
+import polyline { NotFiniteInDrawing }
 import random
 import ../slow_drawing { Lines, Pair }
 import ./queries { expect_budget, expect_history, expect_tolerance }
-
-data Spot { x: F64, y: F64, is_pinned: Bool }
-
-type Spots = List<List<Spot>>
+import ./spots { Spot, Spots, at, every_point, pin, ranked, ranked_with }
 
 const inf = F64.infinity()
-
-fn at(x: Int, y: Int) -> Spot { Spot { x: F64(x), y: F64(y), is_pinned: false } }
-fn pin(x: Int, y: Int) -> Spot { Spot { ..at(x, y), is_pinned: true } }
-
-fn ranked(lines: Spots) -> RankedDrawing<Spot> {
-  polyline.rank_drawing(lines, spot => (spot.x, spot.y), spot => spot.is_pinned)
-}
 
 const road: Spots = [[at(0, 0), pin(1, 0), at(2, 0), at(3, 3), at(4, 0)]]
 
@@ -147,22 +137,6 @@ test "pins are asked for once, in order, and never by a query" {
   expect drawing.by_budget(0) == [[1, 2, 4], [], [5]]
   expect drawing.by_tolerance(1.0) == drawing.by_budget(0)
   expect asked == [1, 2, 3, 4, 5] and placed == asked
-}
-
-// Returns the line and the index of each point.
-fn every_point(lines: Lines) -> List<(Size, Size)> {
-  var points = List<(Size, Size)>()
-  for line, pairs in lines {
-    for index in 0..pairs.size { points.push((line, index)) }
-  }
-
-  points
-}
-
-fn ranked_with(lines: Lines, pinned: [(Size, Size)]) -> RankedDrawing<Spot> {
-  var spots = lines.map(line => line.map(((x, y)) => Spot { x, y, is_pinned: false }))
-  for (line, index) in pinned { spots[line][index].is_pinned = true }
-  ranked(spots)
 }
 
 fn expect_slow_results(lines: Lines, pinned: [(Size, Size)]) {
