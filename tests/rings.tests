@@ -1,0 +1,59 @@
+import ./queries { expect_budget, expect_tolerance }
+import ./spots { Spot, at, pin, ranked }
+
+const inf = F64.infinity()
+
+test "two plots each keep a corner off their straight fence" {
+  drawing = ranked([
+    [at(0, 2), at(0, 6), at(-4, 6), at(-4, 0), at(0, 0), at(0, 2)],
+    [at(0, 0), at(5, 0), at(5, 6), at(0, 6), at(0, 2), at(0, 0)],
+  ])
+
+  expect_budget(drawing, 11, [[0, 1, 3, 4, 5], [0, 1, 2, 3, 4, 5]])
+  expect_budget(drawing, 8, [[0, 1, 3, 4, 5], [0, 2, 3, 4, 5]])
+  expect_tolerance(drawing, inf, [[0, 1, 3, 4, 5], [0, 2, 3, 4, 5]])
+  expect drawing.effective_areas()
+    == [[inf, inf, 12.0, inf, inf, inf], [inf, 15.0, inf, inf, inf, inf]]
+  expect drawing.fewest_points() == 10
+}
+
+const island: List<Spot> = [at(0, 0), pin(3, 0), pin(6, 0), at(9, 0), at(9, 9), at(0, 9), at(0, 0)]
+
+test "pins on a straight shore don't flatten an island" {
+  drawing = ranked([island])
+  expect_budget(drawing, 4, [[0, 1, 2, 5, 6]])
+  expect drawing.effective_areas() == [[inf, inf, inf, 13.5, 40.5, inf, inf]]
+  expect drawing.fewest_points() == 5
+}
+
+test "roads that end on a straight shore don't flatten an island" {
+  coast = island.map(spot => Spot { ..spot, is_pinned: false })
+  drawing = ranked([coast, [at(3, 5), at(3, 0)], [at(6, 0), at(6, 5)]])
+  expect_budget(drawing, 0, [[0, 1, 2, 5, 6], [0, 1], [0, 1]])
+}
+
+test "an island isn't flattened even if its areas are too small or too large for an F64" {
+  (zoom, area) = each((-600, 0.0), (-1074, 0.0), (600, inf), (1020, inf))
+  drawing =
+    ranked([island.map(spot => Spot { ..spot, x: spot.x.ldexp(zoom), y: spot.y.ldexp(zoom) })])
+  expect_budget(drawing, 4, [[0, 1, 2, 5, 6]])
+  expect drawing.effective_areas() == [[inf, inf, inf, area, area, inf, inf]]
+}
+
+test "a ring holds its neighbour's point to keep from going flat, and the steps go on" {
+  drawing = ranked([
+    [at(0, 0), pin(3, 0), at(6, 0), at(3, 1), at(0, 0)],
+    [at(6, 0), at(3, 1), at(0, 0)],
+    [at(10, 0), at(15, 10), at(20, 0)],
+  ])
+
+  expect_budget(drawing, each(10, 0), [[0, 1, 2, 3, 4], [0, 1, 2], [0, 2]])
+  expect drawing.effective_areas() == [[inf, inf, inf, inf, inf], [inf, inf, inf], [inf, 50.0, inf]]
+  expect drawing.fewest_points() == 10
+}
+
+test "a ring that's flat as given goes down to four points" {
+  drawing = ranked([[at(0, 0), at(1, 0), at(2, 0), at(3, 0), at(4, 0), at(0, 0)]])
+  expect drawing.effective_areas() == [[inf, 0.0, 0.0, inf, inf, inf]]
+  expect_budget(drawing, 0, [[0, 3, 4, 5]])
+}
