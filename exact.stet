@@ -29,11 +29,24 @@ pub fn half_dot(xs: [F64; 6], ys: [F64; 6]) -> F64 {
   claim never panics
   claim terminates
 
-  var products = [Product { is_negative: false, magnitude: 0, exponent: 0 }; 6]
-  for i in 0..6 { products[i] = multiply(factor_of(xs[i]), factor_of(ys[i])) }
-
+  products = products_of(xs, ys)
   (head, is_negative) = add_up(products, false)
   rounded_half(if is_negative { add_up(products, true).0 } else { head })
+}
+
+// Whether x₁y₁ + … + x₆y₆ is exactly 0, for finite numbers.
+pub fn is_dot_zero(xs: [F64; 6], ys: [F64; 6]) -> Bool {
+  claim never panics
+  claim terminates
+
+  (head, is_negative) = add_up(products_of(xs, ys), false)
+  not is_negative and head.high == 0
+}
+
+fn products_of(xs: [F64; 6], ys: [F64; 6]) -> [Product; 6] {
+  var products = [Product { is_negative: false, magnitude: 0, exponent: 0 }; 6]
+  for i in 0..6 { products[i] = multiply(factor_of(xs[i]), factor_of(ys[i])) }
+  products
 }
 
 fn factor_of(x: F64) -> Factor {

@@ -39,12 +39,24 @@ fn doubled_area(a: Spot, b: Spot, c: Spot) -> Int {
   (a.x * (b.y - c.y) + b.x * (c.y - a.y) + c.x * (a.y - b.y)).abs()
 }
 
-// The F64 that's nearest to a triangle's true area. It counts in units of 2^-1074, of which every
-// F64 is a whole number, and rounds once, at the end.
+// The F64 that's nearest to a triangle's true area. It rounds once, at the end.
 pub fn nearest_area(a: (F64, F64), b: (F64, F64), c: (F64, F64)) -> F64 {
+  cross(a, b, c).abs().divide_to_float(Integer.from_int(2).shl(2 * 1074)) else F64.infinity()
+}
+
+// Whether all of these points are exactly on one straight line, which would be the one through the
+// outermost two.
+pub fn is_flat(points: [(F64, F64)]) -> Bool {
+  sorted = points.sorted_by(point => point)
+  points.all(point => cross(sorted[0], sorted[sorted.size - 1], point).is_zero())
+}
+
+// Twice a triangle's signed area. It counts lengths in units of 2^-1074, of which every F64 is a
+// whole number.
+fn cross(a: (F64, F64), b: (F64, F64), c: (F64, F64)) -> Integer {
   left = units(b.0).sub(units(a.0)).mul(units(c.1).sub(units(a.1)))
   right = units(b.1).sub(units(a.1)).mul(units(c.0).sub(units(a.0)))
-  left.sub(right).abs().divide_to_float(Integer.from_int(2).shl(2 * 1074)) else F64.infinity()
+  left.sub(right)
 }
 
 fn units(x: F64) -> Integer {

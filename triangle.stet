@@ -14,9 +14,23 @@ pub fn area(a: Point, b: Point, c: Point) -> F64 {
   quick_area(a, b, c) else exact_area(a, b, c)
 }
 
-// This is the shoelace formula, multiplied out, since a difference of coordinates would round.
+// Whether three finite points lie exactly on one straight line. An `area` of 0 doesn't show that,
+// since it may just be too small for an F64. One from `quick_area` never is.
+pub fn is_flat(a: Point, b: Point, c: Point) -> Bool {
+  if quick_area(a, b, c) is some(quick) { return quick == 0.0 }
+  (xs, ys) = shoelace(a, b, c)
+  exact.is_dot_zero(xs, ys)
+}
+
 fn exact_area(a: Point, b: Point, c: Point) -> F64 {
-  exact.half_dot([a.x, b.x, c.x, -a.x, -b.x, -c.x], [b.y, c.y, a.y, c.y, a.y, b.y])
+  (xs, ys) = shoelace(a, b, c)
+  exact.half_dot(xs, ys)
+}
+
+// The shoelace formula as a dot product. It's multiplied out, since a difference of coordinates
+// would round.
+fn shoelace(a: Point, b: Point, c: Point) -> ([F64; 6], [F64; 6]) {
+  ([a.x, b.x, c.x, -a.x, -b.x, -c.x], [b.y, c.y, a.y, c.y, a.y, b.y])
 }
 
 // Works out the area to about twice an F64's precision, and returns it only if that leaves no doubt

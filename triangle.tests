@@ -1,5 +1,5 @@
 import random { Rng }
-import ./slow
+import ./slow { Cell }
 
 fn at(x: F64, y: F64) -> Point { Point { x, y } }
 
@@ -59,10 +59,13 @@ fn expect_area(a: Point, b: Point, c: Point, expected: F64) {
   expect_nearest(a, b, c)
 }
 
+// Expects the slow way's area, and its answer to whether the triangle is flat.
 fn expect_nearest(a: Point, b: Point, c: Point) {
   nearest = slow_area(a, b, c)
+  is_on_a_line = slow.is_flat([(a.x, a.y), (b.x, b.y), (c.x, c.y)])
   for (first, second, third) in [(a, b, c), (a, c, b), (b, a, c), (b, c, a), (c, a, b), (c, b, a)] {
     expect area(first, second, third).bits() == nearest.bits()
+    expect is_flat(first, second, third) == is_on_a_line
 
     // Most of these never get past `quick_area`.
     expect exact_area(first, second, third).bits() == nearest.bits()
@@ -113,6 +116,29 @@ test "an area is only 0 once it rounds below the smallest F64" {
   expect_area(at(0.0, 0.0), at(5e-324, 0.0), at(0.0, 1.0.nextafter(2.0)), 5e-324)
   expect_area(at(0.0, 0.0), at(5e-324, 0.0), at(0.0, 3.0.nextafter(0.0)), 5e-324)
   expect_area(at(0.0, 0.0), at(5e-324, 0.0), at(0.0, 3.0), 1e-323)
+}
+
+test "a triangle is flat at every scale or at none" (xs: [Cell; 3], ys: [Cell; 3]) {
+  is_on_a_line = (xs[1] - xs[0]) * (ys[2] - ys[0]) == (ys[1] - ys[0]) * (xs[2] - xs[0])
+  zooms = [-1074, -600, -332, 0, 330, 600, 1022]
+  for x_zoom in zooms {
+    for y_zoom in zooms {
+      corners = List.filled_by(3, i => at(F64(xs[i]).ldexp(x_zoom), F64(ys[i]).ldexp(y_zoom)))
+      expect is_flat(corners[0], corners[1], corners[2]) == is_on_a_line
+    }
+  }
+}
+
+test "corners of any sizes are flat on a diagonal, and not once one is nudged off it" {
+  values = [-largest, -1e99, -0.3, 0.0, 5e-324, 1e-100, 1.1e-100, 0.1, 1e17]
+  for a in values {
+    for b in values {
+      for c in values {
+        expect is_flat(at(a, a), at(b, b), at(c, c))
+        expect is_flat(at(a, a), at(b, b), at(c, c.nextafter(largest))) == (a == b)
+      }
+    }
+  }
 }
 
 test "the area is the nearest F64, for any finite corners" (a: Point, b: Point, c: Point) {
