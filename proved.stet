@@ -7,7 +7,7 @@ must not panic
 
 import ./places { Vertex }
 import ./polyline { RankedDrawing, RankedLine, Tolerance }
-import ./triangle
+import ./triangle { Point }
 
 pub type Detail = budget(Int) | tolerance(Tolerance)
 
@@ -110,6 +110,35 @@ pub proof fn ring_keeps_four_points(lines: [List<Spot>], detail: Detail, ring: S
   require lines[ring][0].place == lines[ring][lines[ring].size - 1].place
   claim if drawing_of(lines) returns drawing { drawn(drawing, detail)[ring].size >= 4 }
 }
+
+// A ring that wasn't drawn flat keeps two points that make a triangle with its start.
+pub proof fn ring_is_never_flattened(lines: [List<Spot>], detail: Detail, ring: Size) {
+  require ring < lines.size, lines[ring].size >= 4
+  require lines[ring][0].place == lines[ring][lines[ring].size - 1].place
+  require not is_flat(lines[ring])
+
+  spec spots = lines[ring]
+  claim if drawing_of(lines) returns drawing {
+    any second in drawn(drawing, detail)[ring] {
+      any third in drawn(drawing, detail)[ring] {
+        not are_in_line(spots[0], spots[second], spots[third])
+      }
+    }
+  }
+}
+
+// Whether these points are all at one place, or all on the straight line from the first to another.
+spec fn is_flat(spots: [Spot]) -> Bool {
+  (every spot in spots { spot.place == spots[0].place }) or any other in spots {
+    other.place != spots[0].place and every spot in spots { are_in_line(spots[0], other, spot) }
+  }
+}
+
+spec fn are_in_line(a: Spot, b: Spot, c: Spot) -> Bool {
+  triangle.is_flat(a.point(), b.point(), c.point())
+}
+
+spec fn Spot.point(self) -> Point { Point { x: @place.0, y: @place.1 } }
 
 pub proof fn each_line_keeps_endpoints_and_order(
   drawing: RankedDrawing<Int>,

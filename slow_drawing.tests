@@ -106,3 +106,14 @@ pub fn tangle(seed: u32) -> Lines {
   rng.shuffle(edit lines)
   lines
 }
+
+// A tangle with most of its places moved onto one straight line, so that its rings are nearly flat.
+// In half of these, places run together too, which makes repeated points and spikes.
+pub fn shore(seed: u32) -> Lines {
+  stride = if seed % 2 == 0 { 0.0 } else { 25.0 }
+  tangle(seed / 2).map(line => line.map(((x, y)) => {
+    along = x + stride * y
+    is_inland = ((x + 2.0 * y) / 5.0).floor() * 5.0 == x + 2.0 * y
+    (along, 3.0 * along + if is_inland { y } else { 0.0 })
+  }))
+}

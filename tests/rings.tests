@@ -1,5 +1,8 @@
+import random
+import ../slow
+import ../slow_drawing { Lines, Pair }
 import ./queries { expect_budget, expect_tolerance }
-import ./spots { Spot, at, pin, ranked }
+import ./spots { Spot, at, every_point, pin, ranked, ranked_with }
 
 const inf = F64.infinity()
 
@@ -56,4 +59,34 @@ test "a ring that's flat as given goes down to four points" {
   drawing = ranked([[at(0, 0), at(1, 0), at(2, 0), at(3, 0), at(4, 0), at(0, 0)]])
   expect drawing.effective_areas() == [[inf, 0.0, 0.0, inf, inf, inf]]
   expect_budget(drawing, 0, [[0, 3, 4, 5]])
+}
+
+// This needs no slow ranking, so it holds whatever the rules for a step are.
+fn expect_no_ring_flattened(lines: Lines, pinned: [(Size, Size)]) {
+  coarsest = ranked_with(lines, pinned).by_budget(0)
+  for line, points in lines {
+    if slow_drawing.is_ring(points) {
+      expect slow.is_flat(coarsest[line].map(spot => (spot.x, spot.y))) == slow.is_flat(points)
+    }
+  }
+}
+
+test "no ring along a shore is flattened, at any scale and with any pins" (seed: u32) {
+  var rng = random.new(seed)
+  for scale in [1.0, 0.1, 5e-324, 1.0.ldexp(1000)] {
+    lines = slow_drawing.shore(seed).map(line => line.map(((x, y)) => (x * scale, y * scale)))
+    for percent in [0, 30] {
+      expect_no_ring_flattened(lines, every_point(lines).filter(_ => rng.below(100) < percent))
+    }
+  }
+}
+
+fn ring_from(points: [Pair], start: Size) -> List<Pair> { points[start..] + points[..start + 1] }
+
+test "neither of two plots is flattened, wherever they start and whichever way they run" {
+  fence: List<Pair> = [(0.0, 0.0), (0.0, 2.0), (0.0, 5.0), (0.0, 6.0)]
+  west = ring_from(fence + [(-4.0, 6.0), (-4.0, 3.0), (-4.0, 0.0)], each(0..7))
+  east = ring_from(fence + [(2.0, 6.0), (5.0, 6.0), (5.0, 0.0)], each(0..7))
+  expect_no_ring_flattened([west, east], [])
+  expect_no_ring_flattened([west, east.reversed()], [])
 }
