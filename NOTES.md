@@ -29,7 +29,8 @@ These hold for a single line and for each line of a drawing, unless they say whi
 10. I can release a program that uses the package, whatever my point type.
 11. Lines that meet in a drawing never come apart: in every result, a shared place is kept by all of
     its lines or by none. A junction is always kept, and so is a border place that any line pins.
-12. Every ring in a drawing keeps at least four points.
+12. Every ring in a drawing keeps at least four points, and one that I didn't draw flat is never flat
+    in any result, at any scale.
 13. Every answer about a drawing has one list for each of my lines, in my order, even the empty ones.
 14. A point that I pinned in a drawing is in every result, however little I ask for.
 15. If I pin nothing, every answer is as it would be if there were no such thing as a pin.
@@ -48,6 +49,8 @@ These hold for a single line and for each line of a drawing, unless they say whi
 - A repeated point is a vertex like any other, unless another line of its drawing has a point there
   too. Beside its twin, its triangle has no area, so it's among the first to go.
 - A ring that's ranked as a single line isn't special, so a budget under four leaves it no area.
-- A ring's four points include both copies of its endpoint, and needn't enclose any area.
+- A ring's four points include both copies of its endpoint.
+- Flat means exactly flat. So a ring may be left with only points that were rounded onto a straight
+  fence, which is a sliver too thin to see.
 - Two rings that run along the same border, but start at different places on it, keep both places.
 - A drawing that's refused isn't asked about its pins.

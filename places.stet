@@ -48,6 +48,12 @@ pub fn groups_of(lines: [List<Point>]) -> List<List<Vertex>> {
   vertices.map(vertex => group_led_by(lines, vertex, visits[place_at(lines, vertex)]))
 }
 
+// Whether a group has this point. It may have thousands, but they're in order.
+pub fn is_among(group: [Vertex], vertex: Vertex) -> Bool {
+  at = group.partition_point(other => (other.line, other.index) < (vertex.line, vertex.index))
+  at < group.size and group[at] == vertex
+}
+
 // `visits` is all the points at the vertex's place, line by line. There may be thousands, so only
 // the first of them reads them all.
 fn group_led_by(lines: [List<Point>], vertex: Vertex, visits: [Vertex]) -> List<Vertex> {

@@ -1,6 +1,7 @@
 // Visvalingam's method for a whole drawing: takes the allowed step with the smallest triangle, in
 // whichever line it is, until none is allowed. It takes n log n time.
 
+import ./corners { Corners }
 import ./places { Vertex }
 import ./removal { Link }
 import ./tournament { Tournament }
@@ -35,6 +36,7 @@ pub fn Schedule.of(lines: [List<Point>], pins: [List<Bool>]) -> Schedule {
 
   var steps = lines.map(line => List<Size>.filled(line.size, no_step)), areas = List<F64>()
   var spare = lines.map(line => if is_ring(line) { line.size - 4 } else { line.size })
+  var ring_corners = lines.map(line => if is_ring(line) { Corners.of(line) } else { none })
   while tournament.winner() is some(smallest) {
     // The rules hold after every step, since each removes a whole group that its lines can spare.
     invariant keeps_joins(lines, steps) and can_spare(lines, steps, spare)
@@ -51,7 +53,12 @@ pub fn Schedule.of(lines: [List<Point>], pins: [List<Bool>]) -> Schedule {
     // A ring never gets a point back, so a group that it holds now is held for good. A pin holds
     // its whole group too, or a border would come apart there.
     group = replace(edit groups[smallest.vertex], [])
-    if group.all(vertex => spare[vertex.line] > 0 and not pins[vertex.line][vertex.index]) {
+    is_allowed = group.all(vertex => spare[vertex.line] > 0 and not pins[vertex.line][vertex.index])
+      and corners.move_off(group, lines, edit ring_corners, vertex => {
+        steps[vertex.line][vertex.index] == no_step
+      })
+
+    if is_allowed {
       remove(group, areas.size, edit steps, edit spare, proof_only(lines))
       areas.push(max(areas.last() else 0.0, smallest.area))
       close_gap(points, groups, edit links, edit tournament, smallest.vertex)

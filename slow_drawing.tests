@@ -2,6 +2,7 @@
 // It uses none of the package's code, and measures every line's own triangles again at each step.
 
 import random
+import ./slow
 
 pub type Pair = (F64, F64)
 pub type Lines = List<List<Pair>>
@@ -36,7 +37,9 @@ pub fn history(
         if going.any(point => pinned.has(point)) { continue }
         if going.any(((other, _)) => is_ring(lines[other]) and left[other].size <= 4) { continue }
         area = area_of(points[kept[at - 1]], points[kept[at]], points[kept[at + 1]])
-        if best.is_empty() or area < smallest { (best, smallest) = (going, area) }
+        if (best.is_empty() or area < smallest) and not flattens_a_ring(lines, left, going) {
+          (best, smallest) = (going, area)
+        }
       }
     }
 
@@ -49,6 +52,13 @@ pub fn history(
 
     stages.push(left)
   }
+}
+
+fn flattens_a_ring(lines: Lines, left: [List<Size>], going: [(Size, Size)]) -> Bool {
+  going.any(((line, _)) => {
+    rest = left[line].filter(index => not going.has((line, index))).map(index => lines[line][index])
+    is_ring(lines[line]) and slow.is_flat(rest) and not slow.is_flat(lines[line])
+  })
 }
 
 pub fn is_ring(line: [Pair]) -> Bool { line.size >= 4 and line.first() == line.last() }

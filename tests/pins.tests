@@ -92,9 +92,9 @@ test "a pin on a border keeps that place in both regions, whichever of them has 
   ])
 
   expect drawing.effective_areas()
-    == [[inf, inf, 2.0, inf, 18.0, 18.0, inf], [inf, 18.0, inf, 2.0, inf, inf, inf]]
-  expect_budget(drawing, 0, [[0, 1, 3, 6], [0, 2, 4, 5, 6]])
-  expect drawing.fewest_points() == 9
+    == [[inf, inf, 2.0, inf, 18.0, inf, inf], [inf, 18.0, inf, 2.0, inf, inf, inf]]
+  expect_budget(drawing, 0, [[0, 1, 3, 5, 6], [0, 2, 4, 5, 6]])
+  expect drawing.fewest_points() == 10
 }
 
 test "an empty line and a pinned point alone are ranked" {

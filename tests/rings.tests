@@ -1,7 +1,7 @@
 import random
 import ../slow
 import ../slow_drawing { Lines, Pair }
-import ./queries { expect_budget, expect_tolerance }
+import ./queries { expect_budget, expect_history, expect_tolerance }
 import ./spots { Spot, at, every_point, pin, ranked, ranked_with }
 
 const inf = F64.infinity()
@@ -89,4 +89,14 @@ test "neither of two plots is flattened, wherever they start and whichever way t
   east = ring_from(fence + [(2.0, 6.0), (5.0, 6.0), (5.0, 0.0)], each(0..7))
   expect_no_ring_flattened([west, east], [])
   expect_no_ring_flattened([west, east.reversed()], [])
+}
+
+test "rings along a shore keep no more than the slow way's do" (seed: u32) {
+  var rng = random.new(seed)
+  lines = slow_drawing.shore(seed)
+  for percent in [0, 10, 30] {
+    pinned = every_point(lines).filter(_ => rng.below(100) < percent)
+    history = slow_drawing.history(lines, slow_drawing.grid_area, pinned)
+    expect_history(ranked_with(lines, pinned), history)
+  }
 }
