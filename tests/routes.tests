@@ -1,0 +1,61 @@
+import ./queries { expect_budget }
+import ./spots { Spot, at, ranked }
+
+const inf = F64.infinity()
+
+fn there_and_back<P: Copy>(points: [P]) -> List<P> { points + points.reversed()[1..] }
+
+const one_way: List<Spot> = [at(0, 0), at(1, 1), at(2, 0), at(3, 3), at(4, 0)]
+const round_trip = there_and_back(one_way)
+
+test "a round trip and a one-way route lose their road's places together" {
+  drawing = ranked([round_trip, one_way])
+  expect_budget(drawing, each(13, 11), [[0, 2, 3, 4, 5, 6, 8], [0, 2, 3, 4]])
+  expect_budget(drawing, each(10, 0), [[0, 3, 4, 5, 8], [0, 3, 4]])
+  expect drawing.effective_areas()
+    == [[inf, 1.0, 3.0, inf, inf, inf, 3.0, 1.0, inf], [inf, 1.0, 3.0, inf, inf]]
+  expect drawing.fewest_points() == 8
+}
+
+test "a pin on the way back keeps that place on the way out too" {
+  var pinned = round_trip
+  pinned[7].is_pinned = true
+  expect_budget(ranked([pinned, one_way]), 0, [[0, 1, 4, 7, 8], [0, 1, 4]])
+}
+
+test "two round trips keep their far end" {
+  drawing = ranked([round_trip, round_trip])
+  expect_budget(drawing, 17, List.filled(2, [0, 2, 3, 4, 5, 6, 8]))
+  expect_budget(drawing, 0, List.filled(2, [0, 3, 4, 5, 8]))
+  expect drawing.effective_areas() == List.filled(2, [inf, 1.0, 3.0, inf, inf, inf, 3.0, 1.0, inf])
+  expect drawing.fewest_points() == 10
+}
+
+test "a second lap loses a shared place along with the first" {
+  drawing = ranked([
+    [at(0, 0), at(2, -1), at(4, 0), at(4, 4), at(0, 0), at(2, -1), at(4, 0)],
+    [at(0, 0), at(2, -1), at(4, 0)],
+  ])
+
+  expect_budget(drawing, 9, [[0, 2, 3, 4, 6], [0, 2]])
+  expect_budget(drawing, 0, [[0, 2, 4, 6], [0, 2]])
+  expect drawing.effective_areas() == [[inf, 2.0, inf, 8.0, inf, 2.0, inf], [inf, 2.0, inf]]
+  expect drawing.fewest_points() == 6
+}
+
+test "a round trip on a straight road stops at five points, since a step would leave it three" {
+  straight = List.filled_by(5, i => at(i, 0))
+  expect_budget(ranked([straight, there_and_back(straight)]), 0, [[0, 3, 4], [0, 3, 4, 5, 8]])
+}
+
+fn long_road() -> List<Spot> {
+  List.filled_by(1000, i => Spot { ..at(i, 0), y: F64(i).sin() })
+}
+
+test "two routes on a road of 1,000 points meet a budget of 200, and both reach its end" {
+  drawing = ranked([there_and_back(long_road()), long_road()])
+  kept = drawing.indices_by_budget(200)
+  expect kept.map(indices => indices.size) == [133, 67]
+  expect kept.all(indices => indices.has(999))
+  expect drawing.fewest_points() == 8
+}
