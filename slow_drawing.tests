@@ -35,9 +35,8 @@ pub fn history(
         }
 
         if going.any(point => pinned.has(point)) { continue }
-        if going.any(((other, _)) => is_ring(lines[other]) and left[other].size <= 4) { continue }
         area = area_of(points[kept[at - 1]], points[kept[at]], points[kept[at + 1]])
-        if (best.is_empty() or area < smallest) and not flattens_a_ring(lines, left, going) {
+        if (best.is_empty() or area < smallest) and not spoils_a_ring(lines, left, going) {
           (best, smallest) = (going, area)
         }
       }
@@ -54,10 +53,12 @@ pub fn history(
   }
 }
 
-fn flattens_a_ring(lines: Lines, left: [List<Size>], going: [(Size, Size)]) -> Bool {
+// Whether losing these points would leave a ring with under four, or make it flat.
+fn spoils_a_ring(lines: Lines, left: [List<Size>], going: [(Size, Size)]) -> Bool {
   going.any(((line, _)) => {
     rest = left[line].filter(index => not going.has((line, index))).map(index => lines[line][index])
-    is_ring(lines[line]) and slow.is_flat(rest) and not slow.is_flat(lines[line])
+    is_ring(lines[line])
+      and (rest.size < 4 or (slow.is_flat(rest) and not slow.is_flat(lines[line])))
   })
 }
 
@@ -77,12 +78,11 @@ pub fn points_at(lines: Lines, place: Pair) -> List<(Size, Size)> {
 
 fn kind_of(lines: Lines, place: Pair) -> Kind {
   found = points_at(lines, place)
-  line_count = lines.count(line => line.has(place))
-  if line_count < 2 { return :unshared }
-  if found.size > line_count { return :junction }
+  if lines.count(line => line.has(place)) < 2 { return :unshared }
   if found.any(((line, index)) => index == 0 or index == lines[line].size - 1) { return :junction }
 
   sides = found.map(((line, index)) => (lines[line][index - 1], lines[line][index + 1]))
+  if sides.any(((a, b)) => a == b or a == place or b == place) { return :junction }
   if sides.all(((a, b)) => (a, b) == sides[0] or (b, a) == sides[0]) { :border } else { :junction }
 }
 
@@ -127,3 +127,34 @@ pub fn shore(seed: u32) -> Lines {
     (along, 3.0 * along + if is_inland { y } else { 0.0 })
   }))
 }
+
+// Makes up the numbers of the stops that a bus passes, on a road that has `stop_count` of them. It
+// has up to four legs, and sometimes waits after one, which repeats a stop.
+pub fn journey(edit rng: random.Rng, stop_count: Size) -> List<Int> {
+  var here = rng.below(stop_count), stops: List<Int> = [here]
+  for _ in 0..rng.between(1, 4) {
+    target = rng.below(stop_count)
+    while here != target {
+      here += (target - here).sign()
+      stops.push(here)
+    }
+
+    if rng.below(8) == 0 { stops.push(here) }
+  }
+
+  stops
+}
+
+// Makes up routes that go to and fro on one road. It may be straight, and it may be a circuit that
+// they lap. Half of them come home the way that they went, which makes them rings.
+pub fn transit_map(seed: u32) -> Lines {
+  var rng = random.new(seed)
+  (bend, laps) = (rng.below(4), rng.between(1, 3))
+  road = List.filled_by(rng.between(3, 18 / laps), i => (F64(i), F64(rng.between(-bend, bend))))
+  List.filled_by(rng.between(2, 3), _ => {
+    route = journey(edit rng, laps * road.size).map(stop => road[stop % road.size])
+    if rng.below(2) == 0 { route } else { there_and_back(route) }
+  })
+}
+
+pub fn there_and_back<P: Copy>(points: [P]) -> List<P> { points + points.reversed()[1..] }

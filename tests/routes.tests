@@ -1,9 +1,9 @@
-import ./queries { expect_budget }
-import ./spots { Spot, at, ranked }
+import random
+import ../slow_drawing { there_and_back }
+import ./queries { expect_budget, expect_history }
+import ./spots { Spot, at, every_point, ranked, ranked_with }
 
 const inf = F64.infinity()
-
-fn there_and_back<P: Copy>(points: [P]) -> List<P> { points + points.reversed()[1..] }
 
 const one_way: List<Spot> = [at(0, 0), at(1, 1), at(2, 0), at(3, 3), at(4, 0)]
 const round_trip = there_and_back(one_way)
@@ -58,4 +58,38 @@ test "two routes on a road of 1,000 points meet a budget of 200, and both reach 
   expect kept.map(indices => indices.size) == [133, 67]
   expect kept.all(indices => indices.has(999))
   expect drawing.fewest_points() == 8
+}
+
+// This needs no slow way. Each bus comes from its own depot, so that none is a ring.
+test "however often buses pass, only the stops where one starts, ends, turns or waits have to stay" (
+  seed: u32,
+) {
+  var rng = random.new(seed)
+  road = List.filled_by(60, i => at(i, rng.below(9)))
+  var journeys = List.filled_by(rng.between(1, 4), _ => slow_drawing.journey(edit rng, road.size))
+  journeys.insert(rng.between(0, journeys.size), List.filled_by(road.size, stop => stop))
+
+  var needed = Set<Int>()
+  for stops in journeys {
+    for i, stop in stops {
+      is_passed = 0 < i < stops.size - 1 and (stops[i + 1] - stops[i - 1]).abs() == 2
+      if not is_passed { needed.add(stop) }
+    }
+  }
+
+  routes =
+    List.filled_by(journeys.size, bus => [at(bus, -1)] + journeys[bus].map(stop => road[stop]))
+  expect ranked(routes).by_budget(0) == List.filled_by(journeys.size, bus => {
+    [at(bus, -1)] + journeys[bus].filter(stop => needed.has(stop)).map(stop => road[stop])
+  })
+}
+
+test "routes that turn, wait and lap match the slow way, with pins or without" (seed: u32) {
+  var rng = random.new(seed)
+  lines = slow_drawing.transit_map(seed)
+  for percent in [0, 3] {
+    pinned = every_point(lines).filter(_ => rng.below(100) < percent)
+    history = slow_drawing.history(lines, slow_drawing.grid_area, pinned)
+    expect_history(ranked_with(lines, pinned), history)
+  }
 }
