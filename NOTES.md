@@ -1,10 +1,7 @@
 # Notes
 
 ## Open questions
-- Is it right that a pin at a border place keeps the other lines' points there too? The ticket says
-  that a pin belongs to the point and not to its coordinates, and doesn't mention borders. But if the
-  other lines lost that place, the border would come apart, which rule 11 forbids. So for now they
-  all keep it, and one pin costs the budget a point for each line on that border.
+None.
 
 ## Rules that must always hold
 These hold for a single line and for each line of a drawing, unless they say which.
@@ -28,7 +25,8 @@ These hold for a single line and for each line of a drawing, unless they say whi
 9. A NaN tolerance never gets an answer.
 10. I can release a program that uses the package, whatever my point type.
 11. Lines that meet in a drawing never come apart: in every result, a shared place is kept by all of
-    its lines or by none. A junction is always kept, and so is a border place that any line pins.
+    its lines or by none, however often each passes it. A junction is always kept, and so is every
+    point at a border place that any line pins.
 12. Every ring in a drawing keeps at least four points, and one that I didn't draw flat is never flat
     in any result, at any scale.
 13. Every answer about a drawing has one list for each of my lines, in my order, even the empty ones.
@@ -44,7 +42,7 @@ These hold for a single line and for each line of a drawing, unless they say whi
 - With sides over about 1e154 or under about 1e-162, the areas all tie, as infinite or as 0. Such a
   line isn't refused, and a budget keeps its last vertices whatever their shape.
 - Where a line doubles back exactly on itself, the turning point has no area. So it's among the first
-  to go, however long the spike is.
+  to go, however long the spike is, unless another line of its drawing has a point there too.
 - An empty line gives an empty result, and a line of one point gives that point once.
 - A repeated point is a vertex like any other, unless another line of its drawing has a point there
   too. Beside its twin, its triangle has no area, so it's among the first to go.

@@ -70,21 +70,17 @@ fn group_led_by(lines: [List<Point>], vertex: Vertex, visits: [Vertex]) -> List<
   []
 }
 
-// Whether each line passes through a shared place just once, and all between the same two places.
+// Whether every pass through a shared place goes between the same two other places.
 fn is_border(lines: [List<Point>], visits: [Vertex]) -> Bool {
-  proved require every vertex in visits { is_in(lines, vertex) }
+  proved require visits.size > 0 and every vertex in visits { is_in(lines, vertex) }
 
-  visits.all(vertex => is_inner(lines, vertex)) and every at in 1..visits.size {
-    visits[at - 1].line != visits[at].line and have_same_neighbours(lines, visits[0], visits[at])
-  }
-}
-
-fn have_same_neighbours(lines: [List<Point>], one: Vertex, other: Vertex) -> Bool {
-  proved require has_neighbours(lines, one) and has_neighbours(lines, other)
-
-  (before, after) = neighbours(lines, one)
-  others = neighbours(lines, other)
-  others == (before, after) or others == (after, before)
+  if not visits.all(vertex => is_inner(lines, vertex)) { return false }
+  here = place_at(lines, visits[0])
+  (before, after) = neighbours(lines, visits[0])
+  before != after and before != here and after != here and visits.all(vertex => {
+    others = neighbours(lines, vertex)
+    others == (before, after) or others == (after, before)
+  })
 }
 
 fn neighbours(lines: [List<Point>], vertex: Vertex) -> (Place, Place) {
@@ -129,13 +125,11 @@ pub spec fn meet(lines: [List<Point>], one: Vertex, other: Vertex) -> Bool {
     and lines[one.line][one.index] == lines[other.line][other.index]
 }
 
-// Whether removing these points takes no endpoint, takes at most one point from each line, and
-// leaves none that met one of them.
+// Whether these points are in order, and removing them takes no endpoint and leaves none that met
+// one of them.
 pub spec fn is_group(lines: [List<Point>], group: [Vertex]) -> Bool {
   (every vertex in group { has_neighbours(lines, vertex) })
-    and (every j in 0..group.size {
-      every i in 0..j { group[i].line != group[j].line }
-    })
+    and are_in_order(group)
     and every vertex in group {
       every other: Vertex {
         if meet(lines, vertex, other) { group.has(other) }

@@ -31,13 +31,14 @@ test "one line that passes another way, or ends there, makes a place a junction"
   expect groups_in(lines).is_empty()
 }
 
-test "a line that passes twice makes a junction, even between the same two places" {
-  expect groups_in([peak, [(0, 0), (1, 1), (2, 0), (1, 1), (0, 0)]]).is_empty()
+test "a line may pass a border place twice, but only between the same two places" {
+  expect groups_in([peak, [(0, 0), (1, 1), (2, 0), (1, 1), (0, 0)]]) == [[(0, 1), (1, 1), (1, 3)]]
+  expect groups_in([peak, [(0, 0), (1, 1), (2, 0), (1, 1), (0, 2)]]).is_empty()
 }
 
-test "the tip of a shared spike is a border place" {
-  spike: List<(Int, Int)> = [(0, 0), (1, 1), (0, 0)]
-  expect groups_in([spike, spike]) == [[(0, 1), (1, 1)]]
+test "a shared place is a junction if its lines all turn straight back there, or repeat it" {
+  line: List<(Int, Int)> = [(0, 0)] + List.filled(each(1..4), (1, 1)) + [(0, 0)]
+  expect groups_in([line, line]).is_empty()
 }
 
 test "0 and -0 are one place, and the next number is another" {

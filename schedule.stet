@@ -53,7 +53,8 @@ pub fn Schedule.of(lines: [List<Point>], pins: [List<Bool>]) -> Schedule {
     // A ring never gets a point back, so a group that it holds now is held for good. A pin holds
     // its whole group too, or a border would come apart there.
     group = replace(edit groups[smallest.vertex], [])
-    is_allowed = group.all(vertex => spare[vertex.line] > 0 and not pins[vertex.line][vertex.index])
+    is_allowed = group.all(vertex => not pins[vertex.line][vertex.index])
+      and is_spare(group, spare)
       and corners.move_off(group, lines, edit ring_corners, vertex => {
         steps[vertex.line][vertex.index] == no_step
       })
@@ -82,8 +83,19 @@ pub fn Schedule.area_of(self, step: Size) -> F64 {
   if step == no_step { F64.infinity() } else { @areas[step] }
 }
 
-// Records that a group goes in this step. `spare` is how many more points each line may lose, and
-// `lines` is only for the proof.
+// Whether each line may lose all the points that it has in a group, where they're side by side.
+// `spare` is how many more points each line may lose.
+fn is_spare(group: [Vertex], spare: [Int]) -> Bool {
+  var taken = 0
+  for at, vertex in group {
+    taken = if at > 0 and group[at - 1].line == vertex.line { taken + 1 } else { 1 }
+    if taken > spare[vertex.line] { return false }
+  }
+
+  true
+}
+
+// Records that a group goes in this step. `lines` is only for the proof.
 fn remove(
   group: [Vertex],
   step: Size,

@@ -1,7 +1,7 @@
 import random
 import ../slow_drawing { there_and_back }
 import ./queries { expect_budget, expect_history }
-import ./spots { Spot, at, every_point, ranked, ranked_with }
+import ./spots { Spot, Spots, at, every_point, ranked, ranked_with }
 
 const inf = F64.infinity()
 
@@ -60,28 +60,24 @@ test "two routes on a road of 1,000 points meet a budget of 200, and both reach 
   expect drawing.fewest_points() == 8
 }
 
-// This needs no slow way. Each bus comes from its own depot, so that none is a ring.
-test "however often buses pass, only the stops where one starts, ends, turns or waits have to stay" (
-  seed: u32,
-) {
-  var rng = random.new(seed)
+// This needs no slow way. Each bus comes from its own depot, so that none is a ring, and the road
+// is drawn too, so that every stop is shared.
+test "a stop only has to stay if a bus starts, ends, turns or waits there" (seed: u32) {
+  var rng = random.new(seed), lines = Spots()
   road = List.filled_by(60, i => at(i, rng.below(9)))
-  var journeys = List.filled_by(rng.between(1, 4), _ => slow_drawing.journey(edit rng, road.size))
-  journeys.insert(rng.between(0, journeys.size), List.filled_by(road.size, stop => stop))
-
-  var needed = Set<Int>()
-  for stops in journeys {
+  var needed: List<Spot> = [road[0], road[road.size - 1]]
+  for bus in 0..rng.between(1, 4) {
+    (depot, stops) = (at(bus, -1), slow_drawing.journey(edit rng, road.size))
+    lines.push([depot] + stops.map(stop => road[stop]))
+    needed.push(depot)
     for i, stop in stops {
       is_passed = 0 < i < stops.size - 1 and (stops[i + 1] - stops[i - 1]).abs() == 2
-      if not is_passed { needed.add(stop) }
+      if not is_passed { needed.push(road[stop]) }
     }
   }
 
-  routes =
-    List.filled_by(journeys.size, bus => [at(bus, -1)] + journeys[bus].map(stop => road[stop]))
-  expect ranked(routes).by_budget(0) == List.filled_by(journeys.size, bus => {
-    [at(bus, -1)] + journeys[bus].filter(stop => needed.has(stop)).map(stop => road[stop])
-  })
+  lines.insert(rng.between(0, lines.size), road)
+  expect ranked(lines).by_budget(0) == lines.map(line => line.filter(spot => needed.has(spot)))
 }
 
 test "routes that turn, wait and lap match the slow way, with pins or without" (seed: u32) {
