@@ -19,6 +19,14 @@ table Shape | lines: Size | fewest: Size {
   flower    | 1           | 2
   // Two lines run opposite ways along one border.
   frontier  | 2           | 4
+  // One ring has a single point off a long straight shore, and it's the last.
+  wedge     | 1           | 4
+  // One ring waits at its start for half its points, and then runs straight but for one of them.
+  dawdle    | 1           | 4
+  // One route goes along a road, and another goes there and back.
+  outing    | 2           | 8
+  // One route goes along a short road, and a ring goes there and back 125,000 times.
+  shuttle   | 2           | 500_004
 }
 
 fn line_of(shape: Shape, number: Size) -> List<Pair> {
@@ -36,6 +44,17 @@ fn line_of(shape: Shape, number: Size) -> List<Pair> {
       border = List.filled_by(500_000, i => (F64(i), rng.normal()))
       if number == 0 { border } else { border.reversed() }
     }
+    :wedge => closed(List.filled_by(1_000_000, i => (F64(i), F64(i / 999_999))))
+    :dawdle =>
+      closed(List.filled_by(1_000_000, i => (F64(max(i, 500_000)), F64(Int(i == 500_001)))))
+    :outing => {
+      road = List.filled_by(333_333, i => (F64(i), F64(i).sin()))
+      if number == 0 { road } else { road + road.reversed()[1..] }
+    }
+    :shuttle => List.filled_by(if number == 0 { 5 } else { 1_000_001 }, i => {
+      stop = min(i % 8, 8 - i % 8)
+      (F64(stop), F64(stop * stop))
+    })
   }
 }
 
