@@ -2,6 +2,7 @@
 // points that make a triangle with that one, and to find others before either of them goes.
 
 import ./places { Vertex }
+import ./schedule { has_shape, no_step }
 import ./triangle { Point }
 
 // Of the points that a ring has left, `second` is the first that's away from its start, and `third`
@@ -11,33 +12,58 @@ pub data Corners { second: Size, third: Size }
 
 // Returns none if the ring is flat.
 pub fn Corners.of(ring: [Point]) -> Corners? {
+  proved require ring.size > 0 and ring[0] == ring[ring.size - 1]
+  claim if result is some(found) { found.make_triangle(ring) } else { is_flat(ring) }
+
   search(ring, Corners { second: 0, third: 0 }, _ => true)
 }
 
 // Moves the rings' corners off a group that's about to go. If some ring would be flat without the
-// group, it changes nothing and returns false. `is_left` says whether a point hasn't gone yet.
+// group, it changes nothing and returns false. `steps` is the schedule so far.
 //
 // A refusal wastes its searches. But the corners that they were to replace then stay for good, so
 // that happens to a ring at most twice.
 pub fn move_off(
   group: [Vertex],
   lines: [List<Point>],
+  steps: [List<Size>],
   edit corners: [Corners?],
-  is_left: fn(Vertex) -> Bool,
 ) -> Bool {
+  proved require places.is_group(lines, group) and are_left(lines, steps, corners)
+  claim are_left(lines, steps, corners)
+  claim if result {
+    every vertex in group { not is_corner(corners, vertex) }
+  }
+
   var moves = List<(Size, Corners)>()
-  for Vertex { line, index } in group {
+  for at, Vertex { line, index } in group {
+    invariant every (ring, found) in moves { can_move(group, lines, steps, ring, found) }
+    invariant every vertex in group[..at] {
+      if is_corner(corners, vertex) {
+        any (ring, _) in moves { ring == vertex.line }
+      }
+    }
+
     if corners[line] is some(from) and (index == from.second or index == from.third) {
       found = search(lines[line], from, other => {
-        vertex = Vertex { line, index: other }
-        is_left(vertex) and not places.is_among(group, vertex)
+        steps[line][other] == no_step and not places.is_among(group, Vertex { line, index: other })
       })
 
       moves.push((line, found else return false))
     }
   }
 
-  for (line, found) in moves { corners[line] = found }
+  for at, (line, found) in moves {
+    invariant are_left(lines, steps, corners)
+    invariant every vertex in group {
+      if is_corner(corners, vertex) {
+        any later in at..moves.size { moves[later].0 == vertex.line }
+      }
+    }
+
+    corners[line] = found
+  }
+
   true
 }
 
@@ -55,4 +81,83 @@ fn search(ring: [Point], from: Corners, stays: fn(Size) -> Bool) -> Corners? {
   }
 
   none
+}
+
+// Whether each ring that isn't flat has corners, and no step has removed any.
+pub spec fn are_left(lines: [List<Point>], steps: [List<Size>], corners: [Corners?]) -> Bool {
+  has_shape(lines, steps) and corners.size == lines.size and every line, points in lines {
+    if corners[line] is some(found) {
+      found.are_kept(points, steps[line])
+    } else {
+      not needs_corners(points)
+    }
+  }
+}
+
+pub spec fn needs_corners(line: [Point]) -> Bool {
+  line.size >= 4 and line[0] == line[line.size - 1] and not is_flat(line)
+}
+
+pub spec fn Corners.are_kept(self, ring: [Point], steps: [Size]) -> Bool {
+  @make_triangle(ring) and steps.get(@second) == no_step and steps.get(@third) == no_step
+}
+
+spec fn Corners.make_triangle(self, ring: [Point]) -> Bool {
+  @second < ring.size
+    and @third < ring.size
+    and not triangle.is_flat(ring[0], ring[@second], ring[@third])
+}
+
+// Whether these points are all at one place, or all on the straight line from the first to another.
+spec fn is_flat(ring: [Point]) -> Bool {
+  (every point in ring { point == ring[0] }) or any other in ring {
+    other != ring[0] and every point in ring {
+      point == ring[0] or identical(point, other) or triangle.is_flat(ring[0], other, point)
+    }
+  }
+}
+
+pub spec fn is_corner(corners: [Corners?], vertex: Vertex) -> Bool {
+  vertex.line < corners.size
+    and corners[vertex.line] is some(found)
+    and (vertex.index == found.second or vertex.index == found.third)
+}
+
+// Whether a ring would still have these corners once the group had gone.
+spec fn can_move(
+  group: [Vertex],
+  lines: [List<Point>],
+  steps: [List<Size>],
+  line: Size,
+  to: Corners,
+) -> Bool {
+  line < lines.size == steps.size
+    and to.are_kept(lines[line], steps[line])
+    and not group.has(Vertex { line, index: to.second })
+    and not group.has(Vertex { line, index: to.third })
+}
+
+pub proof fn stay_left(
+  lines: [List<Point>],
+  before: [List<Size>],
+  after: [List<Size>],
+  corners: [Corners?],
+) {
+  require are_left(lines, before, corners), has_shape(lines, after), lines.size <= no_step
+  require every vertex: Vertex {
+    if places.is_in(lines, vertex) and is_corner(corners, vertex) {
+      after[vertex.line][vertex.index] == before[vertex.line][vertex.index]
+    }
+  }
+
+  claim are_left(lines, after, corners)
+
+  prove every line, ring in corners {
+    if ring is some(found) {
+      is_corner(corners, Vertex { line, index: found.second })
+        and is_corner(corners, Vertex { line, index: found.third })
+        and after[line][found.second] == no_step
+        and after[line][found.third] == no_step
+    }
+  }
 }

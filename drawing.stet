@@ -134,6 +134,13 @@ fn RankedDrawing.points_at<P: Copy>(self, indices: [List<Size>]) -> List<List<P>
   List.filled_by(@lines.size, line => indices[line].map(index => @lines[line][index]))
 }
 
+// The coordinates that a line was ranked by, for the proofs in proved.stet.
+internal spec fn RankedDrawing.positions_of(self, line: Size) -> [Point] {
+  require line < @lines.size
+
+  @ranks.positions[line]
+}
+
 // Whether each line has its list of indices, in order, once each and with both its endpoints.
 spec fn are_simplifications<P: Exact>(lines: [List<P>], indices: [List<Size>]) -> Bool {
   indices.size == lines.size

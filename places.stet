@@ -50,6 +50,9 @@ pub fn groups_of(lines: [List<Point>]) -> List<List<Vertex>> {
 
 // Whether a group has this point. It may have thousands, but they're in order.
 pub fn is_among(group: [Vertex], vertex: Vertex) -> Bool {
+  proved require are_in_order(group)
+  claim result == group.has(vertex)
+
   at = group.partition_point(other => (other.line, other.index) < (vertex.line, vertex.index))
   at < group.size and group[at] == vertex
 }

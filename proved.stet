@@ -5,6 +5,7 @@
 // prove the generic code's indexes again, without the claims that they rest on.
 must not panic
 
+import ./corners
 import ./places { Vertex }
 import ./polyline { RankedDrawing, RankedLine, Tolerance }
 import ./triangle { Point }
@@ -125,12 +126,28 @@ pub proof fn ring_is_never_flattened(lines: [List<Spot>], detail: Detail, ring: 
       }
     }
   }
+
+  if drawing_of(lines) returns drawing {
+    spec points = drawing.positions_of(ring)
+    prove points.size == spots.size
+      and every index, spot in spots { identical(points[index], spot.point()) }
+    prove corners.needs_corners(points)
+    prove any second in drawn(drawing, detail)[ring] {
+      any third in drawn(drawing, detail)[ring] {
+        not triangle.is_flat(points[0], points[second], points[third])
+      }
+    }
+  }
 }
 
 // Whether these points are all at one place, or all on the straight line from the first to another.
 spec fn is_flat(spots: [Spot]) -> Bool {
   (every spot in spots { spot.place == spots[0].place }) or any other in spots {
-    other.place != spots[0].place and every spot in spots { are_in_line(spots[0], other, spot) }
+    other.place != spots[0].place and every spot in spots {
+      spot.place == spots[0].place
+        or identical(spot.place, other.place)
+        or are_in_line(spots[0], other, spot)
+    }
   }
 }
 

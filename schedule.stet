@@ -41,8 +41,8 @@ pub fn Schedule.of(lines: [List<Point>], pins: [List<Bool>]) -> Schedule {
     // The rules hold after every step, since each removes a whole group that its lines can spare.
     invariant keeps_joins(lines, steps) and can_spare(lines, steps, spare)
 
-    // A step only changes its own group's points, and none of those is pinned.
-    invariant keeps_pins(lines, pins, steps)
+    // A step only changes its own group's points, and none of those is pinned or a ring's corner.
+    invariant keeps_pins(lines, pins, steps) and corners.are_left(lines, steps, ring_corners)
     invariant every group in groups { places.is_group(lines, group) }
     invariant every other in 0..points.size {
       if tournament.has(other) { groups[other].size > 0 }
@@ -50,17 +50,17 @@ pub fn Schedule.of(lines: [List<Point>], pins: [List<Bool>]) -> Schedule {
 
     decreases groups.count(group => group.size > 0)
 
-    // A ring never gets a point back, so a group that it holds now is held for good. A pin holds
-    // its whole group too, or a border would come apart there.
+    // A ring never gets a point back, so a group that it holds now is held for good.
     group = replace(edit groups[smallest.vertex], [])
-    is_allowed = group.all(vertex => not pins[vertex.line][vertex.index])
-      and is_spare(group, spare)
-      and corners.move_off(group, lines, edit ring_corners, vertex => {
-        steps[vertex.line][vertex.index] == no_step
-      })
-
-    if is_allowed {
-      remove(group, areas.size, edit steps, edit spare, proof_only(lines))
+    if remove_if_allowed(
+      group,
+      areas.size,
+      lines,
+      pins,
+      edit steps,
+      edit spare,
+      edit ring_corners,
+    ) {
       areas.push(max(areas.last() else 0.0, smallest.area))
       close_gap(points, groups, edit links, edit tournament, smallest.vertex)
     }
@@ -83,11 +83,49 @@ pub fn Schedule.area_of(self, step: Size) -> F64 {
   if step == no_step { F64.infinity() } else { @areas[step] }
 }
 
+// Removes a group in this step and returns true, unless a pin or a ring holds one of its points.
+// That holds the whole group, or a border would come apart there.
+fn remove_if_allowed(
+  group: [Vertex],
+  step: Size,
+  lines: [List<Point>],
+  pins: [List<Bool>],
+  edit steps: [List<Size>],
+  edit spare: [Int],
+  edit ring_corners: [Corners?],
+) -> Bool {
+  proved require places.is_group(lines, group) and step < no_step and are_taken(steps, step)
+  proved require keeps_joins(lines, steps) and can_spare(lines, steps, spare)
+  proved require keeps_pins(lines, pins, steps) and corners.are_left(lines, steps, ring_corners)
+  claim are_taken(steps, if result { step + 1 } else { step })
+  claim keeps_joins(lines, steps) and can_spare(lines, steps, spare)
+  claim keeps_pins(lines, pins, steps) and corners.are_left(lines, steps, ring_corners)
+
+  if group.any(vertex => pins[vertex.line][vertex.index]) { return false }
+  if not is_spare(group, spare) { return false }
+
+  // This check has to come last, since it moves the corners if it passes.
+  if not corners.move_off(group, lines, steps, edit ring_corners) { return false }
+
+  spec before = steps
+  remove(group, step, edit steps, edit spare, proof_only(lines))
+  proof corners.stay_left(lines, before, steps, ring_corners)
+  true
+}
+
 // Whether each line may lose all the points that it has in a group, where they're side by side.
 // `spare` is how many more points each line may lose.
 fn is_spare(group: [Vertex], spare: [Int]) -> Bool {
+  proved require places.are_in_order(group) and every vertex in group { vertex.line < spare.size }
+  claim result == every vertex in group { count_in(group, vertex.line) <= spare[vertex.line] }
+
   var taken = 0
   for at, vertex in group {
+    invariant at == 0 or taken == count_in(group[..at], group[at - 1].line)
+    invariant every earlier in group[..at] {
+      count_in(group[..at], earlier.line) <= spare[earlier.line]
+    }
+
     taken = if at > 0 and group[at - 1].line == vertex.line { taken + 1 } else { 1 }
     if taken > spare[vertex.line] { return false }
   }
@@ -105,7 +143,7 @@ fn remove(
 ) {
   proved require places.is_group(lines, group) and step < no_step and are_taken(steps, step)
   proved require keeps_joins(lines, steps) and can_spare(lines, steps, spare)
-  proved require every vertex in group { spare[vertex.line] > 0 }
+  proved require every vertex in group { count_in(group, vertex.line) <= spare[vertex.line] }
   claim are_taken(steps, step + 1) and keeps_joins(lines, steps) and can_spare(lines, steps, spare)
   claim every other: Vertex {
     if places.is_in(lines, other) and not group.has(other) {
@@ -115,7 +153,8 @@ fn remove(
 
   for at, vertex in group {
     invariant has_shape(lines, steps) and are_taken(steps, step + 1)
-    invariant every later in at..group.size { spare[group[later].line] > 0 }
+    invariant can_spare(lines, steps, spare)
+    invariant every line in 0..lines.size { count_in(group[at..], line) <= spare[line] }
     invariant every other: Vertex {
       if places.is_in(lines, other) {
         steps[other.line][other.index]
@@ -173,10 +212,14 @@ spec fn never_fall(areas: [F64]) -> Bool {
   }
 }
 
-// Whether these steps keep the lines' endpoints, their joins, and four points of each ring.
+// Whether these steps keep the lines' endpoints, their joins, four points of each ring, and
+// a triangle of each ring that isn't flat.
 pub spec fn is_safe(lines: [List<Point>], steps: [List<Size>]) -> Bool {
   keeps_joins(lines, steps) and every line, points in lines {
     steps[line].count(step => step == no_step) >= least_size(points)
+      and if corners.needs_corners(points) {
+        any found: Corners { found.are_kept(points, steps[line]) }
+      }
   }
 }
 
@@ -210,6 +253,8 @@ spec fn can_spare(lines: [List<Point>], steps: [List<Size>], spare: [Int]) -> Bo
     0 <= spare[line] <= steps[line].count(step => step == no_step) - least_size(points)
   }
 }
+
+spec fn count_in(group: [Vertex], line: Int) -> Int { group.count(vertex => vertex.line == line) }
 
 spec fn least_size(line: [Point]) -> Int {
   if line.size >= 4 and line[0] == line[line.size - 1] { 4 } else { 0 }
