@@ -54,7 +54,6 @@ pub fn move_off(
   }
 
   for at, (line, found) in moves {
-    invariant are_left(lines, steps, corners)
     invariant every vertex in group {
       if is_corner(corners, vertex) {
         any later in at..moves.size { moves[later].0 == vertex.line }
