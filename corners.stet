@@ -136,6 +136,7 @@ spec fn can_move(
     and not group.has(Vertex { line, index: to.third })
 }
 
+// A step that leaves the corners alone keeps `are_left` true.
 pub proof fn stay_left(
   lines: [List<Point>],
   before: [List<Size>],

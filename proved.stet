@@ -52,6 +52,7 @@ pub proof fn no_tolerance_keeps_everything(line: RankedLine<Int>, tolerance: Tol
 // A query only reads the areas that ranking recorded.
 pub fn simplified(line: RankedLine<(F64, F64)>, detail: Detail) -> List<(F64, F64)> {
   claim triangle.area never called
+  claim triangle.is_flat never called
 
   match detail {
     :budget(budget) => line.by_budget(budget)
@@ -198,6 +199,7 @@ pub fn simplified_drawing(
   detail: Detail,
 ) -> List<List<(F64, F64)>> {
   claim triangle.area never called
+  claim triangle.is_flat never called
 
   match detail {
     :budget(budget) => drawing.by_budget(budget)
@@ -207,6 +209,7 @@ pub fn simplified_drawing(
 
 pub fn effective_areas_in(drawing: RankedDrawing<(F64, F64)>) -> List<List<F64>> {
   claim triangle.area never called
+  claim triangle.is_flat never called
 
   drawing.effective_areas()
 }
