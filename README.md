@@ -90,7 +90,7 @@ Each answer has one list for each line, in the order given, even for an empty li
 |-|-|
 | `rank_drawing(lines, coordinates)` | Returns a `RankedDrawing`, which holds the lines. It fails with `NotFiniteInDrawing { line, index }` at the first line with an infinite or NaN coordinate, and its first such point. |
 | `rank_drawing(lines, coordinates, is_pinned)` | The same, but it never removes a [pinned](#pinning-points) point. The default is `never_pinned`. |
-| `drawing.by_budget(n)` | Returns the lines after the fewest steps that leave at most `n` points in all, or after all the steps if they can't. A shared place counts in each of its lines. |
+| `drawing.by_budget(n)` | Returns the lines after the fewest steps that leave at most `n` points in all, or after all the steps if they can't. Each point at a shared place counts. |
 | `drawing.by_tolerance(area)` | Returns the lines without the points whose effective area is below `area`. Passing NaN panics. |
 | `drawing.indices_by_budget(n)`, `drawing.indices_by_tolerance(area)` | The same, as indices in each of `drawing.lines`. |
 | `drawing.effective_areas()` | Returns each point's effective area. It's infinite if the point is never removed. |
@@ -99,12 +99,17 @@ Each answer has one list for each line, in the order given, even for an empty li
 - Two points are at the same place if their coordinates are exactly equal, and 0 equals -0. A place
   is *shared* if two or more lines have a point there. Lines that only come close, or that cross
   between their points, aren't joined.
-- A shared place is a *border place* if each of its lines has just one point there, which isn't an
-  endpoint, and they all pass it between the same two places, in either direction. Its points are
-  removed together, in one step. Any other shared place is a *junction*, and is never removed. This
-  is decided once, on the lines as given.
-- A *ring* is a line of four or more points that ends where it starts. No step leaves one with under
-  four points, so along its borders, its neighbours keep those points too.
+- A shared place is a *border place* if no point there is an endpoint, and every pass through it goes
+  between the same two other places, in either direction, however often each line passes. Those two
+  have to differ from each other. All of its points are removed together, in one step, which may take
+  several from one line.
+- Any other shared place is a *junction*, and is never removed. That includes one where a line turns
+  straight back or repeats a point. This is decided once, on the lines as given.
+- A *ring* is a line of four or more points that ends where it starts. It's *flat* if all of its
+  points lie exactly on one straight line. No step leaves a ring with under four points, or makes it
+  flat, at any scale. The points that it keeps for that have an infinite effective area and count
+  toward `fewest_points()`, and along its borders, its neighbours keep them too. A ring that's flat
+  as given only has to keep four points.
 - Each step is the allowed one with the smallest triangle in the whole drawing. Ties go to the
   earliest line and then the earliest point, and a border place counts where it first appears.
   Simplified lines may still cross.
@@ -113,6 +118,16 @@ Each answer has one list for each line, in the order given, even for an empty li
   took 0.2 to 0.6 s and up to 300 MB, and a query for all of them took about 30 ms.
 - The first `stet release` of a program that ranks drawings takes about a minute, since it proves
   some of the package's claims again. Later ones reuse those proofs.
+
+### Limits
+- A ring that isn't flat may still be a thin sliver, or double back and enclose nothing. To keep a
+  region's shape, [pin](#pinning-points) its far corners, or ask for more detail.
+- A line that doubles back exactly, where no other line goes, loses that stretch first, from the tip
+  inward. A lone round trip along the 1,000 points (i, sin i) only reaches x = 99 at a budget of 200.
+  Pin its tip to save it.
+- Copies of a road that differ by missing or repeated points meet in many junctions, which raise
+  `fewest_points()`, perhaps above your budget. Give each copy the same points before you rank them,
+  and drop the repeats with `dedup()`.
 
 ## Pinning points
 Some points matter for a reason that their triangle doesn't show, such as a bus stop on a straight
@@ -149,7 +164,8 @@ fn main() {
   neighbours' triangles, and counts toward a budget, toward `fewest_points()` and as one of a ring's
   four.
 - A pin belongs to the point, so where a line passes a place twice, pinning one visit doesn't pin the
-  other. But a pin at a border place keeps that place in all of its lines, so that they stay joined.
+  other. But a pin at a border place keeps every point there, so that the lines stay joined. That
+  includes the pinned line's other passes, and each of those points counts toward a budget.
 - Pinning a point that already stays changes nothing. Any number of points may be pinned, and ranking
   and queries keep their time bounds.
 - `is_pinned` is called once for each point, while ranking, and never by a query.
@@ -174,8 +190,9 @@ These are proved for a drawing:
   and once each.
 - A pinned point is in every result, and its effective area is infinite.
 - Wherever two lines have a point at the same place, every result keeps both points or neither.
-- Every ring keeps at least four points. They may enclose no area, as when two pins are on the
-  straight side that it starts from.
+- Every ring keeps at least four points, however often it passes a place.
+- A ring that wasn't drawn flat has three points in every result that aren't on one straight line.
+  The function that tells whether three points are on one is only tested.
 - No result has fewer points than `fewest_points()`, and a budget under that gets exactly that many.
   Any other budget is never exceeded, and gets the finest of the drawing's results that fits. That
   the right points go, and in the right order, is only tested.
@@ -196,16 +213,18 @@ This is checked at run time, on every call:
 These are only tested:
 - That a triangle's area is the nearest F64. It's compared bit for bit with big integers, with the
   corners in every order: on mixed sizes, slivers, ties in rounding, and both ends of an F64's range.
-  Whole lines are compared with a second slow way, in slow.tests, which uses none of the package.
+  So is whether three points are on one straight line. Whole lines are compared with a second slow
+  way, in slow.tests, which uses none of the package.
 - Which steps a drawing allows, their order and their areas, and so that junctions stay and that
   `fewest_points()` is as small as the rules allow. The proofs would hold even if no point ever went.
-  Generated tangles of borders and rings are compared with the slow way in slow_drawing.tests, at
-  every budget and tolerance, with no pins, a few, many and all.
+  Generated tangles of borders and rings, nearly flat rings, and routes that go to and fro are
+  compared with the slow way in slow_drawing.tests, at every budget and tolerance, with and without
+  pins.
 - That a pin keeps no more than it has to, and so that pinning nothing, or only points that already
   stay, changes no answer. Also that `is_pinned` is called once for each point.
 - The speed. test/scale.stet times long lines of five shapes. Ranking has 30 seconds, which rules out
   quadratic time but doesn't show n log n. A thousand small budgets, or a thousand large tolerances,
-  have to take less than five queries for the whole line do. test/scale_drawing.stet ranks six
+  have to take less than five queries for the whole line do. test/scale_drawing.stet ranks ten
   drawings of a million points within the same limit, with and without pins, and times small queries
   on one of them.
 - A single line's 16 bytes a point. Tests count what the removals allocate, and what the line holds.

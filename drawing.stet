@@ -23,7 +23,7 @@ NotFiniteInDrawing is Shown {
 // coordinates are exactly equal.
 //
 // `is_pinned` is also called once for each point, and says whether every result has to keep it. A
-// pin on a border keeps that place in all of the border's lines, so that they stay joined.
+// pin on a border keeps every point at that place, so that the border's lines stay joined.
 pub fn rank_drawing<P>(
   take lines: List<List<P>>,
   coordinates: fn(P) -> (F64, F64),
@@ -82,9 +82,9 @@ pub fn never_pinned<P>(_point: P) -> Bool { false }
 // Returns how many points the coarsest result has, which is the smallest budget that can be met.
 pub fn RankedDrawing.fewest_points(self) -> Size { @ranks.fewest_points() }
 
-// Returns each line, after the fewest steps that leave at most `budget` points in all. A shared
-// place counts in each of its lines, and goes from them all at once, so some of the budget may be
-// left over. A budget under `fewest_points()` gets that many.
+// Returns each line, after the fewest steps that leave at most `budget` points in all. Each point
+// at a shared place counts, and they all go at once, so some of the budget may be left over. A
+// budget under `fewest_points()` gets that many.
 pub fn RankedDrawing.by_budget<P: Copy>(self, budget: Int) -> List<List<P>> {
   claim are_points_at(@lines, @indices_by_budget(budget), result)
 

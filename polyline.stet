@@ -9,7 +9,8 @@
 // contained in a finer one. A simplified line may cross itself.
 //
 // `rank_drawing` does the same for many lines at once. They share one budget, their borders stay
-// joined, and their rings keep at least four points. It can also pin the points that have to stay.
+// joined, and their rings keep at least four points and are never flattened. It can also pin the
+// points that have to stay.
 
 pub module
 

@@ -168,7 +168,7 @@ fn remove(
 }
 
 // Joins the neighbours of a group's first point, and measures their new triangles. Between two
-// junctions, all of a border's lines have the same triangles, so only the first needs its links.
+// junctions, all passes along a border have the same triangles, so only the first needs its links.
 fn close_gap(
   points: [Point],
   groups: [List<Vertex>],

@@ -61,6 +61,15 @@ test "a ring that's flat as given goes down to four points" {
   expect_budget(drawing, 0, [[0, 3, 4, 5]])
 }
 
+test "a ring may be left as a sliver, unless a far corner is pinned" {
+  var coast = island
+  coast[2].y = 1e-9
+  expect_budget(ranked([coast]), 0, [[0, 1, 2, 6]])
+
+  coast[4].is_pinned = true
+  expect_budget(ranked([coast]), 0, [[0, 1, 2, 4, 6]])
+}
+
 // This needs no slow ranking, so it holds whatever the rules for a step are.
 fn expect_no_ring_flattened(lines: Lines, pinned: [(Size, Size)]) {
   coarsest = ranked_with(lines, pinned).by_budget(0)

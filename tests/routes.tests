@@ -89,3 +89,22 @@ test "routes that turn, wait and lap match the slow way, with pins or without" (
     expect_history(ranked_with(lines, pinned), history)
   }
 }
+
+test "a round trip that's alone loses its far end first, unless its tip is pinned" {
+  var route = there_and_back(long_road())
+  expect ranked([route]).by_budget(200)[0].map(spot => spot.x).max() == 99.0
+
+  route[999].is_pinned = true
+  kept = ranked([route]).indices_by_budget(200)[0]
+  expect kept.size == 200 and kept.has(999)
+}
+
+test "a copy of a road that lacks or repeats points raises the fewest possible" {
+  road = long_road()
+  expect ranked([road, List.filled_by(500, i => road[2 * i])]).fewest_points() == 1001
+
+  var halting = List.filled_by(1100, i => road[i * 10 / 11])
+  expect ranked([road, halting]).fewest_points() == 302
+  halting.dedup()
+  expect ranked([road, halting]).fewest_points() == 4
+}
