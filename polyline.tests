@@ -129,6 +129,30 @@ test "a line whose areas are too large for an F64 is still ranked" {
   expect line.indices_by_budget(3) == [0, 3, 4]
 }
 
+fn expect_kept(line: RankedLine<(F64, F64)>, budget: Int, indices: List<Size>) {
+  expect line.indices_by_budget(budget) == indices
+  expect line.by_budget(budget) == indices.map(index => line.points[index])
+}
+
+test "a line that's too small to measure keeps its last vertices" {
+  pairs = [(0.0, 0.0), (1.0, 9.0), (2.0, 0.0), (3.0, 1.0), (4.0, 0.0)]
+  line = rank_pairs(pairs)
+  expect line.effective_areas() == [F64.infinity(), 9.0, 9.0, 1.0, F64.infinity()]
+  expect_kept(line, 3, [0, 2, 4])
+
+  tiny = rank_pairs(pairs.map(((x, y)) => (x.ldexp(-600), y.ldexp(-600))))
+  expect tiny.effective_areas() == [F64.infinity(), 0.0, 0.0, 0.0, F64.infinity()]
+  expect_kept(tiny, 3, [0, 3, 4])
+}
+
+test "a spike's tip is the first to go, however long the spike is" {
+  line = rank_pairs([(0.0, 0.0), (2.0, 0.0), (2.0, 900.0), (2.0, 0.0), (4.0, 0.0)])
+  expect line.effective_areas() == [F64.infinity(), 0.0, 0.0, 0.0, F64.infinity()]
+  expect_kept(line, 4, [0, 1, 3, 4])
+  expect line.indices_by_tolerance(5e-324) == [0, 4]
+  expect line.by_tolerance(5e-324) == [(0.0, 0.0), (4.0, 0.0)]
+}
+
 test "every tolerance matches the slow way" (cells: List<(Cell, Cell)>) {
   spots = spots_of(cells)
   line = rank_spots(spots)

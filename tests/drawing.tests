@@ -65,6 +65,23 @@ test "a crossroads is kept" {
   expect drawing.fewest_points() == 6
 }
 
+test "a point on another line's segment doesn't join them" {
+  drawing = on_grid([[(0, 0), (4, 0), (8, 0)], [(2, -3), (2, 0), (2, 3)]])
+  expect_budget(drawing, 5, [[0, 2], [0, 1, 2]])
+  expect_budget(drawing, 0, [[0, 2], [0, 2]])
+}
+
+test "a border that's off by a rounding error isn't shared" {
+  west = [(0, 0), (0, 2), (1, 4), (0, 6), (-6, 6), (-6, 0), (0, 0)]
+  east = [(6, 0), (6, 6), (0, 6), (1, 4), (0, 2), (0, 0), (6, 0)]
+  drawing = ranked([
+    west.map(((x, y)) => (F64(x), F64(y))),
+    east.map(((x, y)) => (F64(x) + 1.0.ldexp(-40), F64(y))),
+  ])
+
+  expect_budget(drawing, 8, [[0, 4, 5, 6], [0, 2, 5, 6]])
+}
+
 test "a small island keeps four points, but only in a drawing" {
   drawing = on_grid([[(0, 0), (1, 0), (1, 1), (0, 1), (0, 0)], [(5, 0), (10, 10), (15, 0)]])
   expect_budget(drawing, 7, [[0, 2, 3, 4], [0, 1, 2]])

@@ -49,6 +49,11 @@ test "other lines pay for a pin" {
   expect drawing.fewest_points() == 7
 }
 
+test "lines that were apart may cross, even at a pin" {
+  drawing = ranked([[at(0, 0), at(5, 2), at(10, 0)], [at(4, -9), pin(5, 1), at(6, -9)]])
+  expect_budget(drawing, 5, [[0, 2], [0, 1, 2]])
+}
+
 test "pinning one visit to a place doesn't pin the other" {
   drawing = ranked([[at(0, 0), at(1, 1), at(2, 0), at(3, 2), pin(1, 1), at(0, 3)]])
   expect drawing.effective_areas() == [[inf, 1.0, 1.5, 1.5, inf, inf]]

@@ -20,6 +20,19 @@ test "two plots each keep a corner off their straight fence" {
   expect drawing.fewest_points() == 10
 }
 
+test "a lake and the hole that it fills keep both of the places where they start" {
+  drawing = ranked([
+    [at(0, 0), at(4, 0), at(5, 2), at(4, 4), at(0, 4), at(-2, 2), at(0, 0)],
+    [at(4, 4), at(5, 2), at(4, 0), at(0, 0), at(-2, 2), at(0, 4), at(4, 4)],
+  ])
+
+  expect drawing.effective_areas()
+    == [[inf, 8.0, 2.0, inf, 4.0, inf, inf], [inf, 2.0, 8.0, inf, inf, 4.0, inf]]
+  expect_budget(drawing, 11, [[0, 1, 3, 5, 6], [0, 2, 3, 4, 6]])
+  expect_budget(drawing, 0, [[0, 3, 5, 6], [0, 3, 4, 6]])
+  expect drawing.fewest_points() == 8
+}
+
 const island: List<Spot> = [at(0, 0), pin(3, 0), pin(6, 0), at(9, 0), at(9, 9), at(0, 9), at(0, 0)]
 
 test "pins on a straight shore don't flatten an island" {
@@ -68,6 +81,12 @@ test "a ring may be left as a sliver, unless a far corner is pinned" {
 
   coast[4].is_pinned = true
   expect_budget(ranked([coast]), 0, [[0, 1, 2, 4, 6]])
+}
+
+test "a ring that isn't flat may enclose nothing" {
+  drawing = ranked([[at(0, 0), pin(4, 0), pin(4, 4), at(3, 2), pin(4, 0), at(0, 0)]])
+  expect drawing.effective_areas() == [[inf, inf, inf, 2.0, inf, inf]]
+  expect_budget(drawing, 0, [[0, 1, 2, 4, 5]])
 }
 
 // This needs no slow ranking, so it holds whatever the rules for a step are.

@@ -1,6 +1,6 @@
 import random
 import ../slow_drawing { there_and_back }
-import ./queries { expect_budget, expect_history }
+import ./queries { expect_budget, expect_history, expect_tolerance }
 import ./spots { Spot, Spots, at, every_point, ranked, ranked_with }
 
 const inf = F64.infinity()
@@ -29,6 +29,17 @@ test "two round trips keep their far end" {
   expect_budget(drawing, 0, List.filled(2, [0, 3, 4, 5, 8]))
   expect drawing.effective_areas() == List.filled(2, [inf, 1.0, 3.0, inf, inf, inf, 3.0, 1.0, inf])
   expect drawing.fewest_points() == 10
+}
+
+test "three routes share a road that forks" {
+  road: List<Spot> = [at(0, 0), at(1, 1), at(2, 0), at(3, 0)]
+  drawing = ranked([road + [at(5, 2), at(6, 5)], road + [at(5, -1), at(6, -5)], road.reversed()])
+  expect drawing.effective_areas()
+    == [[inf, 1.5, 0.5, inf, 2.0, inf], [inf, 1.5, 0.5, inf, 3.5, inf], [inf, 0.5, 1.5, inf]]
+  expect_budget(drawing, 15, [[0, 1, 3, 4, 5], [0, 1, 3, 4, 5], [0, 2, 3]])
+  expect_budget(drawing, 12, [[0, 3, 4, 5], [0, 3, 4, 5], [0, 3]])
+  expect_tolerance(drawing, 2.0, [[0, 3, 4, 5], [0, 3, 4, 5], [0, 3]])
+  expect drawing.fewest_points() == 8
 }
 
 test "a second lap loses a shared place along with the first" {
