@@ -214,12 +214,12 @@ These are only tested:
 - That a triangle's area is the nearest F64. It's compared bit for bit with big integers, with the
   corners in every order: on mixed sizes, slivers, ties in rounding, and both ends of an F64's range.
   So is whether three points are on one straight line. Whole lines are compared with a second slow
-  way, in slow.tests, which uses none of the package.
+  way, in test/helpers/slow_line.tests, which uses none of the package.
 - Which steps a drawing allows, their order and their areas, and so that junctions stay and that
   `fewest_points()` is as small as the rules allow. The proofs would hold even if no point ever went.
   Generated tangles of borders and rings, nearly flat rings, and routes that go to and fro are
-  compared with the slow way in slow_drawing.tests, at every budget and tolerance, with and without
-  pins.
+  compared with the slow way in test/helpers/slow_drawing.tests, at every budget and tolerance,
+  with and without pins.
 - That a pin keeps no more than it has to, and so that pinning nothing, or only points that already
   stay, changes no answer. Also that `is_pinned` is called once for each point.
 - The speed. test/scale.stet times long lines of five shapes. Ranking has 30 seconds, which rules out

@@ -1,7 +1,7 @@
 import random
 import sim
-import ./panics { panic_of }
-import ./slow { Cell, Spot }
+import ./test/helpers/panics { panic_of }
+import ./test/helpers/slow_line { Cell, Spot }
 
 data Town { name: Text, east: F64, north: F64 }
 
@@ -79,7 +79,7 @@ test "every budget matches the slow way" (cells: List<(Cell, Cell)>) {
   spots = spots_of(cells)
   line = rank_spots(spots)
   expect line.by_budget(spots.size) == spots
-  for stage in slow.stages(spots) {
+  for stage in slow_line.stages(spots) {
     expect line.indices_by_budget(stage.left.size) == stage.left
     expect line.by_budget(stage.left.size) == stage.left.map(index => spots[index])
   }
@@ -156,7 +156,7 @@ test "a spike's tip is the first to go, however long the spike is" {
 test "every tolerance matches the slow way" (cells: List<(Cell, Cell)>) {
   spots = spots_of(cells)
   line = rank_spots(spots)
-  stages = slow.stages(spots)
+  stages = slow_line.stages(spots)
   areas = line.effective_areas()
   expect stages.all(stage => areas[stage.removed] == stage.area)
 
@@ -188,7 +188,7 @@ test "a far point doesn't hide its neighbour's area, in either direction" {
 fn expect_slow_results(pairs: [(F64, F64)]) {
   line = rank_pairs(pairs)
   areas = line.effective_areas()
-  stages = slow.float_stages(pairs)
+  stages = slow_line.float_stages(pairs)
   for stage in stages {
     expect areas[stage.removed] == stage.area
     expect line.indices_by_budget(stage.left.size) == stage.left

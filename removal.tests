@@ -1,6 +1,6 @@
 import random
 import sim
-import ./slow { Cell, Spot }
+import ./test/helpers/slow_line { Cell, Spot }
 
 // Removes the vertices of a line whose x goes up by one at each point.
 fn removals_of(heights: [F64]) -> List<(Size, F64)> {
@@ -11,7 +11,7 @@ fn removals_of(heights: [F64]) -> List<(Size, F64)> {
 fn expect_slow_order(spots: [Spot]) {
   removals = remove_all(spots.map(spot => Point { x: F64(spot.x), y: F64(spot.y) }))
   expect removals
-    == slow.stages(spots).map(stage => Removal { vertex: stage.removed, area: stage.area })
+    == slow_line.stages(spots).map(stage => Removal { vertex: stage.removed, area: stage.area })
 }
 
 test "a line of under three points has nothing to remove" {

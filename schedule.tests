@@ -1,4 +1,4 @@
-import ./slow_drawing { Lines, Pair }
+import ./test/helpers/slow_drawing { Lines, Pair }
 
 fn schedule_of(lines: Lines) -> Schedule {
   pins = lines.map(line => line.map(_ => false))

@@ -1,5 +1,5 @@
 import random { Rng }
-import ./slow { Cell }
+import ./test/helpers/slow_line { Cell }
 
 fn at(x: F64, y: F64) -> Point { Point { x, y } }
 
@@ -62,7 +62,7 @@ fn expect_area(a: Point, b: Point, c: Point, expected: F64) {
 // Expects the slow way's area, and its answer to whether the triangle is flat.
 fn expect_nearest(a: Point, b: Point, c: Point) {
   nearest = slow_area(a, b, c)
-  is_on_a_line = slow.is_flat([(a.x, a.y), (b.x, b.y), (c.x, c.y)])
+  is_on_a_line = slow_line.is_flat([(a.x, a.y), (b.x, b.y), (c.x, c.y)])
   for (first, second, third) in [(a, b, c), (a, c, b), (b, a, c), (b, c, a), (c, a, b), (c, b, a)] {
     expect area(first, second, third).bits() == nearest.bits()
     expect is_flat(first, second, third) == is_on_a_line
@@ -73,7 +73,7 @@ fn expect_nearest(a: Point, b: Point, c: Point) {
 }
 
 fn slow_area(a: Point, b: Point, c: Point) -> F64 {
-  slow.nearest_area((a.x, a.y), (b.x, b.y), (c.x, c.y))
+  slow_line.nearest_area((a.x, a.y), (b.x, b.y), (c.x, c.y))
 }
 
 test "a far corner doesn't swallow the two near ones" {

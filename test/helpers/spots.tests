@@ -1,7 +1,7 @@
 // Ranks drawings whose points may be pinned, for the other tests.
 
 import polyline { RankedDrawing }
-import ../slow_drawing { Lines }
+import ./slow_drawing { Lines }
 
 pub data Spot { x: F64, y: F64, is_pinned: Bool }
 

@@ -1,7 +1,7 @@
 import random
-import ../slow_drawing { there_and_back }
-import ./queries { expect_budget, expect_history, expect_tolerance }
-import ./spots { Spot, Spots, at, every_point, ranked, ranked_with }
+import ./helpers/slow_drawing { there_and_back }
+import ./helpers/queries { expect_budget, expect_history, expect_tolerance }
+import ./helpers/spots { Spot, Spots, at, every_point, ranked, ranked_with }
 
 const inf = F64.infinity()
 

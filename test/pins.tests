@@ -1,8 +1,8 @@
 import polyline { NotFiniteInDrawing }
 import random
-import ../slow_drawing { Lines, Pair }
-import ./queries { expect_budget, expect_history, expect_tolerance }
-import ./spots { Spot, Spots, at, every_point, pin, ranked, ranked_with }
+import ./helpers/slow_drawing { Lines, Pair }
+import ./helpers/queries { expect_budget, expect_history, expect_tolerance }
+import ./helpers/spots { Spot, Spots, at, every_point, pin, ranked, ranked_with }
 
 const inf = F64.infinity()
 

@@ -1,8 +1,8 @@
 import random
-import ../slow
-import ../slow_drawing { Lines, Pair }
-import ./queries { expect_budget, expect_history, expect_tolerance }
-import ./spots { Spot, at, every_point, pin, ranked, ranked_with }
+import ./helpers/slow_line
+import ./helpers/slow_drawing { Lines, Pair }
+import ./helpers/queries { expect_budget, expect_history, expect_tolerance }
+import ./helpers/spots { Spot, at, every_point, pin, ranked, ranked_with }
 
 const inf = F64.infinity()
 
@@ -94,7 +94,8 @@ fn expect_no_ring_flattened(lines: Lines, pinned: [(Size, Size)]) {
   coarsest = ranked_with(lines, pinned).by_budget(0)
   for line, points in lines {
     if slow_drawing.is_ring(points) {
-      expect slow.is_flat(coarsest[line].map(spot => (spot.x, spot.y))) == slow.is_flat(points)
+      expect slow_line.is_flat(coarsest[line].map(spot => (spot.x, spot.y)))
+        == slow_line.is_flat(points)
     }
   }
 }

@@ -2,7 +2,7 @@
 // It uses none of the package's code, and measures every line's own triangles again at each step.
 
 import random
-import ./slow
+import ./slow_line
 
 pub type Pair = (F64, F64)
 pub type Lines = List<List<Pair>>
@@ -58,7 +58,7 @@ fn spoils_a_ring(lines: Lines, left: [List<Size>], going: [(Size, Size)]) -> Boo
   going.any(((line, _)) => {
     rest = left[line].filter(index => not going.has((line, index))).map(index => lines[line][index])
     is_ring(lines[line])
-      and (rest.size < 4 or (slow.is_flat(rest) and not slow.is_flat(lines[line])))
+      and (rest.size < 4 or (slow_line.is_flat(rest) and not slow_line.is_flat(lines[line])))
   })
 }
 

@@ -1,7 +1,7 @@
 // Checks a drawing's answers, both as indices and as points, for the other tests.
 
 import polyline { RankedDrawing }
-import ../slow_drawing { History }
+import ./slow_drawing { History }
 
 pub type Indices = List<List<Size>>
 

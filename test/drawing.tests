@@ -1,8 +1,8 @@
 import polyline { NotFiniteInDrawing, RankedDrawing }
-import ../panics { panic_of }
-import ../slow
-import ../slow_drawing { Lines, Pair }
-import ./queries { expect_budget, expect_history, expect_tolerance }
+import ./helpers/panics { panic_of }
+import ./helpers/slow_line
+import ./helpers/slow_drawing { Lines, Pair }
+import ./helpers/queries { expect_budget, expect_history, expect_tolerance }
 
 const inf = F64.infinity()
 
@@ -159,7 +159,7 @@ test "tangles of borders and rings match the slow way" (seed: u32) {
 test "tangles whose areas round, overflow or vanish match the slow way" (seed: u32) {
   scale = each(0.1, 1e154, 1e-162)
   lines = slow_drawing.tangle(seed).map(line => line.map(((x, y)) => (x * scale, y * scale)))
-  expect_slow_results(lines, slow.nearest_area)
+  expect_slow_results(lines, slow_line.nearest_area)
 }
 
 test "a drawing of one line that isn't a ring is ranked as that line is" (pairs: List<Pair>) {
