@@ -1,3 +1,4 @@
+import ./test/helpers/made_up
 import ./test/helpers/slow_drawing { Lines, Pair }
 
 fn schedule_of(lines: Lines) -> Schedule {
@@ -43,9 +44,7 @@ test "a ring holds a border that an earlier line leads, once it's down to four p
 }
 
 test "it matches the slow way on tangles of borders and rings" (seed: u32) {
-  for offset in 0..20 {
-    expect_slow_steps(slow_drawing.tangle(seed *% 20 +% u32(offset)))
-  }
+  for offset in 0..20 { expect_slow_steps(made_up.tangle(seed *% 20 +% u32(offset))) }
 }
 
 test "it matches the slow way for a ring and every line of up to five of its corners" {
@@ -60,9 +59,7 @@ test "it matches the slow way for a ring and every line of up to five of its cor
 }
 
 test "it matches the slow way on rings that are nearly flat" (seed: u32) {
-  for offset in 0..10 {
-    expect_slow_steps(slow_drawing.shore(seed *% 10 +% u32(offset)))
-  }
+  for offset in 0..10 { expect_slow_steps(made_up.shore(seed *% 10 +% u32(offset))) }
 }
 
 // Where points repeat, a ring can be far from flat though none of its vertices has any area.

@@ -1,8 +1,9 @@
 import polyline { NotFiniteInDrawing, RankedDrawing }
+import ./helpers/made_up
 import ./helpers/panics { panic_of }
-import ./helpers/slow_line
-import ./helpers/slow_drawing { Lines, Pair }
 import ./helpers/queries { expect_budget, expect_history, expect_tolerance }
+import ./helpers/slow_drawing { Lines, Pair }
+import ./helpers/slow_line
 
 const inf = F64.infinity()
 
@@ -153,12 +154,12 @@ fn expect_slow_results(lines: Lines, area_of: fn(Pair, Pair, Pair) -> F64) {
 }
 
 test "tangles of borders and rings match the slow way" (seed: u32) {
-  expect_slow_results(slow_drawing.tangle(seed), slow_drawing.grid_area)
+  expect_slow_results(made_up.tangle(seed), slow_drawing.grid_area)
 }
 
 test "tangles whose areas round, overflow or vanish match the slow way" (seed: u32) {
   scale = each(0.1, 1e154, 1e-162)
-  lines = slow_drawing.tangle(seed).map(line => line.map(((x, y)) => (x * scale, y * scale)))
+  lines = made_up.tangle(seed).map(line => line.map(((x, y)) => (x * scale, y * scale)))
   expect_slow_results(lines, slow_line.nearest_area)
 }
 

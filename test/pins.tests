@@ -1,7 +1,8 @@
 import polyline { NotFiniteInDrawing }
 import random
-import ./helpers/slow_drawing { Lines, Pair }
+import ./helpers/made_up
 import ./helpers/queries { expect_budget, expect_history, expect_tolerance }
+import ./helpers/slow_drawing { Lines, Pair }
 import ./helpers/spots { Spot, Spots, at, every_point, pin, ranked, ranked_with }
 
 const inf = F64.infinity()
@@ -150,7 +151,7 @@ fn expect_slow_results(lines: Lines, pinned: [(Size, Size)]) {
 }
 
 test "tangles with no pins, a few, many or all match the slow way" (seed: u32) {
-  lines = slow_drawing.tangle(seed)
+  lines = made_up.tangle(seed)
   var rng = random.new(seed)
   for percent in [0, 5, 20, 50, 100] {
     expect_slow_results(lines, every_point(lines).filter(_ => rng.below(100) < percent))
@@ -170,7 +171,7 @@ test "every way to pin a ring and a line along its border matches the slow way" 
 
 // This needs no slow way. Such a point is an endpoint, a junction, or one that a ring holds.
 test "pinning points that already stay changes nothing" (seed: u32) {
-  lines = slow_drawing.tangle(seed)
+  lines = made_up.tangle(seed)
   plain = polyline.rank_drawing(lines, pair => pair)
   coarsest = plain.indices_by_budget(0)
   drawing = ranked_with(lines, every_point(lines).filter(((line, i)) => coarsest[line].has(i)))

@@ -1,7 +1,8 @@
 import random
-import ./helpers/slow_line
-import ./helpers/slow_drawing { Lines, Pair }
+import ./helpers/made_up
 import ./helpers/queries { expect_budget, expect_history, expect_tolerance }
+import ./helpers/slow_drawing { Lines, Pair }
+import ./helpers/slow_line
 import ./helpers/spots { Spot, at, every_point, pin, ranked, ranked_with }
 
 const inf = F64.infinity()
@@ -103,7 +104,7 @@ fn expect_no_ring_flattened(lines: Lines, pinned: [(Size, Size)]) {
 test "no ring along a shore is flattened, at any scale and with any pins" (seed: u32) {
   var rng = random.new(seed)
   for scale in [1.0, 0.1, 5e-324, 1.0.ldexp(1000)] {
-    lines = slow_drawing.shore(seed).map(line => line.map(((x, y)) => (x * scale, y * scale)))
+    lines = made_up.shore(seed).map(line => line.map(((x, y)) => (x * scale, y * scale)))
     for percent in [0, 30] {
       expect_no_ring_flattened(lines, every_point(lines).filter(_ => rng.below(100) < percent))
     }
@@ -122,7 +123,7 @@ test "neither of two plots is flattened, wherever they start and whichever way t
 
 test "rings along a shore keep no more than the slow way's do" (seed: u32) {
   var rng = random.new(seed)
-  lines = slow_drawing.shore(seed)
+  lines = made_up.shore(seed)
   for percent in [0, 10, 30] {
     pinned = every_point(lines).filter(_ => rng.below(100) < percent)
     history = slow_drawing.history(lines, slow_drawing.grid_area, pinned)

@@ -1,6 +1,7 @@
 import random
-import ./helpers/slow_drawing { there_and_back }
+import ./helpers/made_up { there_and_back }
 import ./helpers/queries { expect_budget, expect_history, expect_tolerance }
+import ./helpers/slow_drawing
 import ./helpers/spots { Spot, Spots, at, every_point, ranked, ranked_with }
 
 const inf = F64.infinity()
@@ -78,7 +79,7 @@ test "a stop only has to stay if a bus starts, ends, turns or waits there" (seed
   road = List.filled_by(60, i => at(i, rng.below(9)))
   var needed: List<Spot> = [road[0], road[road.size - 1]]
   for bus in 0..rng.between(1, 4) {
-    (depot, stops) = (at(bus, -1), slow_drawing.journey(edit rng, road.size))
+    (depot, stops) = (at(bus, -1), made_up.journey(edit rng, road.size))
     lines.push([depot] + stops.map(stop => road[stop]))
     needed.push(depot)
     for i, stop in stops {
@@ -93,7 +94,7 @@ test "a stop only has to stay if a bus starts, ends, turns or waits there" (seed
 
 test "routes that turn, wait and lap match the slow way, with pins or without" (seed: u32) {
   var rng = random.new(seed)
-  lines = slow_drawing.transit_map(seed)
+  lines = made_up.transit_map(seed)
   for percent in [0, 3] {
     pinned = every_point(lines).filter(_ => rng.below(100) < percent)
     history = slow_drawing.history(lines, slow_drawing.grid_area, pinned)
