@@ -1,9 +1,10 @@
 import polyline { NotFiniteInDrawing }
-import random
-import ./helpers/made_up
-import ./helpers/queries { expect_budget, expect_history, expect_tolerance }
+import ./helpers/made_up { every_point }
+import ./helpers/queries {
+  expect_budget, expect_slow_with_pins, expect_slow_with_random_pins, expect_tolerance,
+}
 import ./helpers/slow_drawing { Lines, Pair }
-import ./helpers/spots { Spot, Spots, at, every_point, pin, ranked, ranked_with }
+import ./helpers/spots { Spot, Spots, at, pin, ranked, ranked_with }
 
 const inf = F64.infinity()
 
@@ -145,17 +146,8 @@ test "pins are asked for once, in order, and never by a query" {
   expect asked == [1, 2, 3, 4, 5] and placed == asked
 }
 
-fn expect_slow_results(lines: Lines, pinned: [(Size, Size)]) {
-  history = slow_drawing.history(lines, slow_drawing.grid_area, pinned)
-  expect_history(ranked_with(lines, pinned), history)
-}
-
 test "tangles with no pins, a few, many or all match the slow way" (seed: u32) {
-  lines = made_up.tangle(seed)
-  var rng = random.new(seed)
-  for percent in [0, 5, 20, 50, 100] {
-    expect_slow_results(lines, every_point(lines).filter(_ => rng.below(100) < percent))
-  }
+  expect_slow_with_random_pins(made_up.tangle(seed), seed, [0, 5, 20, 50, 100])
 }
 
 test "every way to pin a ring and a line along its border matches the slow way" {
@@ -165,7 +157,7 @@ test "every way to pin a ring and a line along its border matches the slow way" 
   inner = every_point(lines).filter(((line, index)) => 0 < index < lines[line].size - 1)
   for code in 0..1 << inner.size {
     chosen = List.filled_by(inner.size, bit => bit).filter(bit => (code >> bit) % 2 == 1)
-    expect_slow_results(lines, chosen.map(bit => inner[bit]))
+    expect_slow_with_pins(lines, chosen.map(bit => inner[bit]))
   }
 }
 

@@ -1,9 +1,9 @@
 import random
 import ./helpers/made_up
-import ./helpers/queries { expect_budget, expect_history, expect_tolerance }
+import ./helpers/queries { expect_budget, expect_slow_with_random_pins, expect_tolerance }
 import ./helpers/slow_drawing { Lines, Pair }
 import ./helpers/slow_line
-import ./helpers/spots { Spot, at, every_point, pin, ranked, ranked_with }
+import ./helpers/spots { Spot, at, pin, ranked, ranked_with }
 
 const inf = F64.infinity()
 
@@ -106,7 +106,7 @@ test "no ring along a shore is flattened, at any scale and with any pins" (seed:
   for scale in [1.0, 0.1, 5e-324, 1.0.ldexp(1000)] {
     lines = made_up.shore(seed).map(line => line.map(((x, y)) => (x * scale, y * scale)))
     for percent in [0, 30] {
-      expect_no_ring_flattened(lines, every_point(lines).filter(_ => rng.below(100) < percent))
+      expect_no_ring_flattened(lines, made_up.pins(edit rng, lines, percent))
     }
   }
 }
@@ -122,11 +122,5 @@ test "neither of two plots is flattened, wherever they start and whichever way t
 }
 
 test "rings along a shore keep no more than the slow way's do" (seed: u32) {
-  var rng = random.new(seed)
-  lines = made_up.shore(seed)
-  for percent in [0, 10, 30] {
-    pinned = every_point(lines).filter(_ => rng.below(100) < percent)
-    history = slow_drawing.history(lines, slow_drawing.grid_area, pinned)
-    expect_history(ranked_with(lines, pinned), history)
-  }
+  expect_slow_with_random_pins(made_up.shore(seed), seed, [0, 10, 30])
 }

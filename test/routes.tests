@@ -1,8 +1,7 @@
 import random
 import ./helpers/made_up { there_and_back }
-import ./helpers/queries { expect_budget, expect_history, expect_tolerance }
-import ./helpers/slow_drawing
-import ./helpers/spots { Spot, Spots, at, every_point, ranked, ranked_with }
+import ./helpers/queries { expect_budget, expect_slow_with_random_pins, expect_tolerance }
+import ./helpers/spots { Spot, Spots, at, ranked }
 
 const inf = F64.infinity()
 
@@ -93,13 +92,7 @@ test "a stop only has to stay if a bus starts, ends, turns or waits there" (seed
 }
 
 test "routes that turn, wait and lap match the slow way, with pins or without" (seed: u32) {
-  var rng = random.new(seed)
-  lines = made_up.transit_map(seed)
-  for percent in [0, 3] {
-    pinned = every_point(lines).filter(_ => rng.below(100) < percent)
-    history = slow_drawing.history(lines, slow_drawing.grid_area, pinned)
-    expect_history(ranked_with(lines, pinned), history)
-  }
+  expect_slow_with_random_pins(made_up.transit_map(seed), seed, [0, 3])
 }
 
 test "a round trip that's alone loses its far end first, unless its tip is pinned" {

@@ -1,4 +1,4 @@
-// Makes up drawings from a seed, of the kinds that are likeliest to go wrong.
+// Makes up drawings and pins from a seed, of the kinds that are likeliest to go wrong.
 
 import random
 import ./slow_drawing { Lines, Pair }
@@ -70,3 +70,18 @@ pub fn transit_map(seed: u32) -> Lines {
 }
 
 pub fn there_and_back<P: Copy>(points: [P]) -> List<P> { points + points.reversed()[1..] }
+
+// Chooses about this percentage of a drawing's points, to be pinned.
+pub fn pins(edit rng: random.Rng, lines: Lines, percent: Int) -> List<(Size, Size)> {
+  every_point(lines).filter(_ => rng.below(100) < percent)
+}
+
+// Returns the line and the index of each point.
+pub fn every_point(lines: Lines) -> List<(Size, Size)> {
+  var points = List<(Size, Size)>()
+  for line, pairs in lines {
+    for index in 0..pairs.size { points.push((line, index)) }
+  }
+
+  points
+}

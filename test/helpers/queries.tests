@@ -1,7 +1,10 @@
 // Checks a drawing's answers, both as indices and as points, for the other tests.
 
 import polyline { RankedDrawing }
-import ./slow_drawing { History }
+import random
+import ./made_up
+import ./slow_drawing { History, Lines }
+import ./spots { ranked_with }
 
 pub type Indices = List<List<Size>>
 
@@ -33,6 +36,20 @@ pub fn expect_history<P: Copy + Equal>(drawing: RankedDrawing<P>, history: Histo
     for tolerance in [area, area.nextafter(F64.infinity())] {
       expect_tolerance(drawing, tolerance, history.areas.map(line => reaching(line, tolerance)))
     }
+  }
+}
+
+// Compares a drawing of small whole numbers with the slow way, with these points pinned.
+pub fn expect_slow_with_pins(lines: Lines, pinned: [(Size, Size)]) {
+  history = slow_drawing.history(lines, slow_drawing.grid_area, pinned)
+  expect_history(ranked_with(lines, pinned), history)
+}
+
+// Does that once for each percentage, with about that share of the points pinned.
+pub fn expect_slow_with_random_pins(lines: Lines, seed: u32, percents: [Int]) {
+  var rng = random.new(seed)
+  for percent in percents {
+    expect_slow_with_pins(lines, made_up.pins(edit rng, lines, percent))
   }
 }
 

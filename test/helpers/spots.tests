@@ -14,16 +14,6 @@ pub fn ranked(lines: Spots) -> RankedDrawing<Spot> {
   polyline.rank_drawing(lines, spot => (spot.x, spot.y), spot => spot.is_pinned)
 }
 
-// Returns the line and the index of each point.
-pub fn every_point(lines: Lines) -> List<(Size, Size)> {
-  var points = List<(Size, Size)>()
-  for line, pairs in lines {
-    for index in 0..pairs.size { points.push((line, index)) }
-  }
-
-  points
-}
-
 pub fn ranked_with(lines: Lines, pinned: [(Size, Size)]) -> RankedDrawing<Spot> {
   var spots = lines.map(line => line.map(((x, y)) => Spot { x, y, is_pinned: false }))
   for (line, index) in pinned { spots[line][index].is_pinned = true }
