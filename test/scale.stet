@@ -3,6 +3,7 @@
 // enough to fail.
 import polyline
 import random
+import ./helpers/timing { best_time, ensure }
 
 // In a straight line or a zigzag, every triangle ties. In a spiral they keep shrinking, so that
 // each new one beats all the earlier ones. Coordinates of wildly mixed sizes make for the
@@ -29,27 +30,11 @@ fn points_of(shape: Shape) -> List<(F64, F64)> {
   points
 }
 
-fn ensure(holds: Bool, what: Str) {
-  if not holds { panic("not so: {what}") }
-}
-
 // Returns a tolerance for each of the line's 1,000 coarsest results, with the number of points that
 // it keeps. Where areas tie, a tolerance can't tell their vertices apart, so results repeat.
 fn coarse_tolerances(areas: [F64]) -> List<(F64, Size)> {
   largest = areas.sorted().last_items(1002).reversed()
   largest[2..].map(area => (area.nextafter(F64.infinity()), largest.count(other => other > area)))
-}
-
-// Returns the quickest of three runs, so that a pause on a busy machine doesn't count.
-fn best_time(work: fn()) -> Duration {
-  var best: Duration = 24h
-  for _ in 0..3 {
-    start = Clock.monotonic()
-    work()
-    best = min(best, Clock.monotonic() - start)
-  }
-
-  best
 }
 
 fn try_shape(shape: Shape) {

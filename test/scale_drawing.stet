@@ -3,6 +3,7 @@
 // whole drawing, can be slow enough to fail.
 import polyline { RankedDrawing }
 import random
+import ./helpers/timing { best_time, ensure }
 
 type Pair = (F64, F64)
 
@@ -66,23 +67,7 @@ fn region(column: Int, row: Int) -> List<Pair> {
   closed(corners.map(((x, y)) => (F64(9 * column + x), F64(9 * row + y))))
 }
 
-fn ensure(holds: Bool, what: Str) {
-  if not holds { panic("not so: {what}") }
-}
-
 fn size_of(lines: [List<Pair>]) -> Int { lines.sum(line => line.size) }
-
-// Returns the quickest of three runs, so that a pause on a busy machine doesn't count.
-fn best_time(work: fn()) -> Duration {
-  var best: Duration = 24h
-  for _ in 0..3 {
-    start = Clock.monotonic()
-    work()
-    best = min(best, Clock.monotonic() - start)
-  }
-
-  best
-}
 
 // Each batch returns up to 500,000 points, so it should take about as long as the whole drawing.
 fn try_small_queries(drawing: RankedDrawing<Pair>, whole: Duration) {
