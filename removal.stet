@@ -1,6 +1,7 @@
-// Visvalingam's method: removes the vertex with the smallest triangle until only the endpoints are
-// left. It takes n log n time, and doesn't need to know anything about the user's point type.
+// Visvalingam's method for a single line: removes the vertex with the smallest triangle until only
+// the endpoints are left. It takes n log n time.
 
+import ./chain { Link }
 import ./model
 import ./tournament { Area, Tournament }
 import ./triangle { Point }
@@ -9,9 +10,6 @@ import ./triangle { Point }
 // or the previous removal's effective area if that's larger.
 pub data Removal { vertex: Size, area: F64 }
 
-// A vertex's neighbours among those that are left. An endpoint is its own outer neighbour.
-pub data Link { before: Size, after: Size }
-
 // Returns every vertex but the endpoints, in the order that they're removed. Of vertices whose
 // triangles tie, the earliest in the line goes first. The points have to be finite.
 pub fn remove_all(points: [Point]) -> List<Removal> {
@@ -19,7 +17,7 @@ pub fn remove_all(points: [Point]) -> List<Removal> {
   claim terminates
 
   last = points.size - 1
-  var links = link_all(points.size)
+  var links = chain.link_all(points.size)
   var tournament = Tournament.new(points.size)
   for vertex in 1..last {
     invariant every other in 0..points.size { tournament.has(other) == (0 < other < vertex) }
@@ -27,7 +25,7 @@ pub fn remove_all(points: [Point]) -> List<Removal> {
       tournament.area(other) == triangle.area(points[other - 1], points[other], points[other + 1])
     }
 
-    tournament.put(vertex, area_at(points, links, vertex))
+    tournament.put(vertex, chain.area_at(points, links, vertex))
   }
 
   var removals = List<Removal>(), effective_area = 0.0
@@ -74,32 +72,19 @@ fn remove(
   claim are_linked(points.size, links, left.without(at))
   claim are_competing(points, tournament, left.without(at))
 
-  Link { before, after } = links[vertex]
+  Link { before, after } = chain.unlink(edit links, vertex)
   prove before == left[at - 1] and after == left[at + 1]
-  links[before].after = after
-  links[after].before = before
   spec rest = left.without(at)
   prove rest.size == left.size - 1 and every i in 0..rest.size {
     rest[i] == left[if i < at { i } else { i + 1 }]
   }
 
   prove model.is_simplification(points.size, rest)
-  if before > 0 { tournament.put(before, area_at(points, links, before)) }
-  if after < points.size - 1 { tournament.put(after, area_at(points, links, after)) }
+  if before > 0 { tournament.put(before, chain.area_at(points, links, before)) }
+  if after < points.size - 1 { tournament.put(after, chain.area_at(points, links, after)) }
 
   // This comes last because the old winner, while it's there, cuts those two replays short.
   tournament.remove(vertex)
-}
-
-pub fn link_all(size: Size) -> List<Link> {
-  List.filled_by(size, i => Link { before: max(i - 1, 0), after: min(i + 1, size - 1) })
-}
-
-pub fn area_at(points: [Point], links: [Link], vertex: Size) -> Area {
-  proved require vertex < links.size == points.size
-  proved require links[vertex].before < points.size and links[vertex].after < points.size
-
-  triangle.area(points[links[vertex].before], points[vertex], points[links[vertex].after])
 }
 
 // Whether these are the slow way's first removals.

@@ -1,9 +1,9 @@
 // Visvalingam's method for a whole drawing: takes the allowed step with the smallest triangle, in
 // whichever line it is, until none is allowed. It takes n log n time.
 
+import ./chain { Link }
 import ./corners { Corners }
 import ./places { Vertex }
-import ./removal { Link }
 import ./tournament { Tournament }
 import ./triangle { Point }
 
@@ -25,13 +25,11 @@ pub fn Schedule.of(lines: [List<Point>], pins: [List<Bool>]) -> Schedule {
   // The lines are laid end to end. Their endpoints stay, so no triangle ever spans two of them.
   vertices = places.vertices_of(lines)
   points = vertices.map(vertex => lines[vertex.line][vertex.index])
-  var links = removal.link_all(points.size)
+  var links = chain.link_all(points.size)
   var groups = places.groups_of(lines)
   var tournament = Tournament.new(points.size)
   for leader, group in groups {
-    if not group.is_empty() {
-      tournament.put(leader, removal.area_at(points, links, leader))
-    }
+    if not group.is_empty() { tournament.put(leader, chain.area_at(points, links, leader)) }
   }
 
   var steps = lines.map(line => List<Size>.filled(line.size, no_step)), areas = List<F64>()
@@ -183,12 +181,10 @@ fn close_gap(
     if tournament.has(other) { (old tournament).has(other) or groups[other].size > 0 }
   }
 
-  Link { before, after } = links[leader]
-  links[before].after = after
-  links[after].before = before
+  Link { before, after } = chain.unlink(edit links, leader)
   for neighbour in [before, after] {
     if not groups[neighbour].is_empty() {
-      tournament.put(neighbour, removal.area_at(points, links, neighbour))
+      tournament.put(neighbour, chain.area_at(points, links, neighbour))
     }
   }
 }
