@@ -57,11 +57,7 @@ pub fn rank_drawing<P>(
     }
   }
 
-  positions = lines.map(points => points.map(point => {
-    (x, y) = coordinates(point)
-    Point { x, y }
-  }))
-
+  positions = lines.map(points => locate(points, coordinates))
   for line, points in positions {
     invariant every earlier in 0..line {
       every point in positions[earlier] { point.is_finite() }

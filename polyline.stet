@@ -60,10 +60,7 @@ pub fn rank<P>(take points: List<P>, coordinates: fn(P) -> (F64, F64)) -> Ranked
     }
   }
 
-  positions = points.map(point => {
-    (x, y) = coordinates(point)
-    Point { x, y }
-  })
+  positions = locate(points, coordinates)
 
   // Such a point's triangles would have no area that could be compared with the others.
   if positions.find_where(position => not position.is_finite()) is some(index) {
@@ -155,6 +152,14 @@ fn RankedLine.indices_after(self, count: Size) -> List<Size> {
   indices.sort_by_int(index => index)
   proof permutation_sorted(indices, model.left_after(@positions, count), (a, b) => a < b)
   indices
+}
+
+// Asks the user where each of a line's points is, once each and in order.
+fn locate<P>(points: [P], coordinates: fn(P) -> (F64, F64)) -> List<Point> {
+  points.map(point => {
+    (x, y) = coordinates(point)
+    Point { x, y }
+  })
 }
 
 spec fn is_finite(pair: (F64, F64)) -> Bool { pair.0.is_finite() and pair.1.is_finite() }
