@@ -5,7 +5,7 @@
 // prove the generic code's indexes again, without the claims that they rest on.
 must not panic
 
-import ./corners
+import ./rings
 import ./places { Vertex }
 import ./polyline { RankedDrawing, RankedLine, Tolerance }
 import ./triangle { Point }
@@ -132,7 +132,7 @@ pub proof fn ring_is_never_flattened(lines: [List<Spot>], detail: Detail, ring: 
     spec points = drawing.positions_of(ring)
     prove points.size == spots.size
       and every index, spot in spots { identical(points[index], spot.point()) }
-    prove corners.needs_corners(points)
+    prove rings.needs_corners(points)
     prove any second in drawn(drawing, detail)[ring] {
       any third in drawn(drawing, detail)[ring] {
         not triangle.is_flat(points[0], points[second], points[third])

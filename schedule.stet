@@ -2,7 +2,7 @@
 // whichever line it is, until none is allowed. It takes n log n time.
 
 import ./chain { Link }
-import ./corners { Corners }
+import ./rings { Corners }
 import ./places { Vertex }
 import ./tournament { Tournament }
 import ./triangle { Point }
@@ -33,14 +33,14 @@ pub fn Schedule.of(lines: [List<Point>], pins: [List<Bool>]) -> Schedule {
   }
 
   var steps = lines.map(line => List<Size>.filled(line.size, no_step)), areas = List<F64>()
-  var spare = lines.map(line => if is_ring(line) { line.size - 4 } else { line.size })
-  var ring_corners = lines.map(line => if is_ring(line) { Corners.of(line) } else { none })
+  var spare = lines.map(line => rings.spare_points(line))
+  var ring_corners = lines.map(line => Corners.of(line))
   while tournament.winner() is some(smallest) {
     // The rules hold after every step, since each removes a whole group that its lines can spare.
     invariant keeps_joins(lines, steps) and can_spare(lines, steps, spare)
 
     // A step only changes its own group's points, and none of those is pinned or a ring's corner.
-    invariant keeps_pins(lines, pins, steps) and corners.are_left(lines, steps, ring_corners)
+    invariant keeps_pins(lines, pins, steps) and rings.are_left(lines, steps, ring_corners)
     invariant every group in groups { places.is_group(lines, group) }
     invariant every other in 0..points.size {
       if tournament.has(other) { groups[other].size > 0 }
@@ -94,20 +94,20 @@ fn remove_if_allowed(
 ) -> Bool {
   proved require places.is_group(lines, group) and step < no_step and are_taken(steps, step)
   proved require keeps_joins(lines, steps) and can_spare(lines, steps, spare)
-  proved require keeps_pins(lines, pins, steps) and corners.are_left(lines, steps, ring_corners)
+  proved require keeps_pins(lines, pins, steps) and rings.are_left(lines, steps, ring_corners)
   claim are_taken(steps, if result { step + 1 } else { step })
   claim keeps_joins(lines, steps) and can_spare(lines, steps, spare)
-  claim keeps_pins(lines, pins, steps) and corners.are_left(lines, steps, ring_corners)
+  claim keeps_pins(lines, pins, steps) and rings.are_left(lines, steps, ring_corners)
 
   if group.any(vertex => pins[vertex.line][vertex.index]) { return false }
   if not is_spare(group, spare) { return false }
 
   // This check has to come last, since it moves the corners if it passes.
-  if not corners.move_off(group, lines, steps, edit ring_corners) { return false }
+  if not rings.move_off(group, lines, steps, edit ring_corners) { return false }
 
   spec before = steps
   remove(group, step, edit steps, edit spare, proof_only(lines))
-  proof corners.stay_left(lines, before, steps, ring_corners)
+  proof rings.stay_left(lines, before, steps, ring_corners)
   true
 }
 
@@ -189,8 +189,6 @@ fn close_gap(
   }
 }
 
-fn is_ring(line: [Point]) -> Bool { line.size >= 4 and line[0] == line[line.size - 1] }
-
 pub spec fn Schedule.is_well_formed(self) -> Bool {
   are_taken(@steps, @areas.size) and never_fall(@areas)
 }
@@ -212,8 +210,8 @@ spec fn never_fall(areas: [F64]) -> Bool {
 // a triangle of each ring that isn't flat.
 pub spec fn is_safe(lines: [List<Point>], steps: [List<Size>]) -> Bool {
   keeps_joins(lines, steps) and every line, points in lines {
-    steps[line].count(step => step == no_step) >= least_size(points)
-      and if corners.needs_corners(points) {
+    steps[line].count(step => step == no_step) >= rings.least_size(points)
+      and if rings.needs_corners(points) {
         any found: Corners { found.are_kept(points, steps[line]) }
       }
   }
@@ -246,15 +244,11 @@ pub spec fn keeps_pins(lines: [List<Point>], pins: [List<Bool>], steps: [List<Si
 // Whether each line can lose as many more points as `spare` says.
 spec fn can_spare(lines: [List<Point>], steps: [List<Size>], spare: [Int]) -> Bool {
   steps.size == spare.size == lines.size and every line, points in lines {
-    0 <= spare[line] <= steps[line].count(step => step == no_step) - least_size(points)
+    0 <= spare[line] <= steps[line].count(step => step == no_step) - rings.least_size(points)
   }
 }
 
 spec fn count_in(group: [Vertex], line: Int) -> Int { group.count(vertex => vertex.line == line) }
-
-spec fn least_size(line: [Point]) -> Int {
-  if line.size >= 4 and line[0] == line[line.size - 1] { 4 } else { 0 }
-}
 
 // Whether `items` has one item for each point of each line.
 pub spec fn has_shape<T: Exact>(lines: [List<Point>], items: [List<T>]) -> Bool {

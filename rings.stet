@@ -1,4 +1,7 @@
-// Keeps a ring from going flat. Its start is never removed, so it's enough to know two more of its
+// The rules for rings. A ring is a line of four or more points that ends where it starts. It has to
+// keep four points, and it can't be made flat.
+//
+// Its start is never removed. So to keep it from going flat, it's enough to know two more of its
 // points that make a triangle with that one, and to find others before either of them goes.
 
 import ./places { Vertex }
@@ -10,12 +13,19 @@ import ./triangle { Point }
 // index smaller, so each search begins where the last one ended.
 pub data Corners { second: Size, third: Size }
 
-// Returns none if the ring is flat.
-pub fn Corners.of(ring: [Point]) -> Corners? {
-  proved require ring.size > 0 and ring[0] == ring[ring.size - 1]
-  claim if result is some(found) { found.make_triangle(ring) } else { is_flat(ring) }
+// Returns how many of a line's points the rule of four lets go. Unless it's a ring, that's all.
+pub fn spare_points(line: [Point]) -> Int {
+  claim 0 <= result == line.size - least_size(line)
 
-  search(ring, Corners { second: 0, third: 0 }, _ => true)
+  if is_ring(line) { line.size - 4 } else { line.size }
+}
+
+// Returns none if the line isn't a ring, or is flat as given.
+pub fn Corners.of(line: [Point]) -> Corners? {
+  claim if result is some(found) { found.make_triangle(line) } else { not needs_corners(line) }
+
+  if not is_ring(line) { return none }
+  search(line, Corners { second: 0, third: 0 }, _ => true)
 }
 
 // Moves the rings' corners off a group that's about to go. If some ring would be flat without the
@@ -82,6 +92,8 @@ fn search(ring: [Point], from: Corners, stays: fn(Size) -> Bool) -> Corners? {
   none
 }
 
+fn is_ring(line: [Point]) -> Bool { line.size >= 4 and line[0] == line[line.size - 1] }
+
 // Whether each ring that isn't flat has corners, and no step has removed any.
 pub spec fn are_left(lines: [List<Point>], steps: [List<Size>], corners: [Corners?]) -> Bool {
   has_shape(lines, steps) and corners.size == lines.size and every line, points in lines {
@@ -93,9 +105,14 @@ pub spec fn are_left(lines: [List<Point>], steps: [List<Size>], corners: [Corner
   }
 }
 
-pub spec fn needs_corners(line: [Point]) -> Bool {
-  line.size >= 4 and line[0] == line[line.size - 1] and not is_flat(line)
+// The claims' own word for a ring. If they called `is_ring`, a slip there would change them too.
+spec fn counts_as_ring(line: [Point]) -> Bool { line.size >= 4 and line[0] == line[line.size - 1] }
+
+pub spec fn least_size(line: [Point]) -> Int {
+  if counts_as_ring(line) { 4 } else { 0 }
 }
+
+pub spec fn needs_corners(line: [Point]) -> Bool { counts_as_ring(line) and not is_flat(line) }
 
 pub spec fn Corners.are_kept(self, ring: [Point], steps: [Size]) -> Bool {
   @make_triangle(ring) and steps.get(@second) == no_step and steps.get(@third) == no_step
