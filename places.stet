@@ -116,6 +116,11 @@ pub spec fn is_in(lines: [List<Point>], vertex: Vertex) -> Bool {
   vertex.line < lines.size and vertex.index < lines[vertex.line].size
 }
 
+// Whether `items` has one item for each point of each line.
+pub spec fn has_shape<T: Exact>(lines: [List<Point>], items: [List<T>]) -> Bool {
+  items.size == lines.size and every line, points in lines { items[line].size == points.size }
+}
+
 pub spec fn has_neighbours(lines: [List<Point>], vertex: Vertex) -> Bool {
   is_in(lines, vertex) and 0 < vertex.index < lines[vertex.line].size - 1
 }

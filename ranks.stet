@@ -1,7 +1,8 @@
 // A drawing's points in the order that they go, so that a query only looks at those that are left.
 
-import ./places { Vertex }
-import ./schedule { Schedule, has_shape, is_safe, no_step }
+import ./places { Vertex, has_shape }
+import ./remaining { is_safe, no_step }
+import ./schedule { Schedule }
 import ./triangle { Point }
 
 // `positions` is the points' coordinates, which only the claims need, so it takes no memory.
