@@ -44,13 +44,13 @@ pub fn remove_all(points: [Point]) -> List<Removal> {
     decreases points.size - removals.size
 
     spec left = model.left_after(points, removals.size)
-    spec at = left.find(smallest.vertex) else 0
-    prove 1 <= at < left.size - 1 and left[at] == smallest.vertex
+    spec at = left.find(smallest.slot) else 0
+    prove 1 <= at < left.size - 1 and left[at] == smallest.slot
     proof model.finds_smallest(points, left, left.size - 1, at)
 
     effective_area = max(effective_area, smallest.area)
-    removals.push(Removal { vertex: smallest.vertex, area: effective_area })
-    remove(points, edit links, edit tournament, smallest.vertex, proof_only(left), proof_only(at))
+    removals.push(Removal { vertex: smallest.slot, area: effective_area })
+    remove(points, edit links, edit tournament, smallest.slot, proof_only(left), proof_only(at))
   }
 
   removals

@@ -19,14 +19,15 @@ pub fn Schedule.of(lines: [List<Point>], pins: [List<Bool>]) -> Schedule {
   claim keeps_pins(lines, pins, result.steps)
   claim terminates
 
-  // The lines are laid end to end. Their endpoints stay, so no triangle ever spans two of them.
+  // The lines are laid end to end, and a point's slot is its position in the whole. Their endpoints
+  // stay, so no triangle ever spans two lines. A group competes in the slot of its first point.
   vertices = places.vertices_of(lines)
   points = vertices.map(vertex => lines[vertex.line][vertex.index])
   var links = chain.link_all(points.size)
   var groups = places.groups_of(lines)
   var tournament = Tournament.new(points.size)
-  for leader, group in groups {
-    if not group.is_empty() { tournament.put(leader, chain.area_at(points, links, leader)) }
+  for slot, group in groups {
+    if not group.is_empty() { tournament.put(slot, chain.area_at(points, links, slot)) }
   }
 
   var left = Remaining.new(lines, pins), areas = List<F64>()
@@ -34,20 +35,20 @@ pub fn Schedule.of(lines: [List<Point>], pins: [List<Bool>]) -> Schedule {
     invariant identical(left.lines, lines) and identical(left.pins, pins)
     invariant left.step_count == areas.size
     invariant every group in groups { places.is_group(lines, group) }
-    invariant every other in 0..points.size {
-      if tournament.has(other) { groups[other].size > 0 }
+    invariant every slot in 0..points.size {
+      if tournament.has(slot) { groups[slot].size > 0 }
     }
 
     decreases groups.count(group => group.size > 0)
 
     // A ring never gets a point back, so a group that it holds now is held for good.
-    group = replace(edit groups[smallest.vertex], [])
+    group = replace(edit groups[smallest.slot], [])
     if left.remove_if_allowed(group) {
       areas.push(max(areas.last() else 0.0, smallest.area))
-      close_gap(points, groups, edit links, edit tournament, smallest.vertex)
+      close_gap(points, groups, edit links, edit tournament, smallest.slot)
     }
 
-    tournament.remove(smallest.vertex)
+    tournament.remove(smallest.slot)
   }
 
   Schedule { steps: left.steps, areas }
@@ -65,23 +66,24 @@ pub fn Schedule.area_of(self, step: Size) -> F64 {
   if step == no_step { F64.infinity() } else { @areas[step] }
 }
 
-// Joins the neighbours of a group's first point, and measures their new triangles. Between two
-// junctions, all passes along a border have the same triangles, so only the first needs its links.
+// Joins the neighbours of a group's first point, whose slot is `gap`, and measures their new
+// triangles. Between two junctions, all passes along a border have the same triangles, so only the
+// first needs its links.
 fn close_gap(
   points: [Point],
   groups: [List<Vertex>],
   edit links: [Link],
   edit tournament: Tournament,
-  leader: Size,
+  gap: Size,
 ) {
   proved require are_in_range(links, points.size)
-  proved require leader < points.size and groups.size == points.size == tournament.size
+  proved require gap < points.size and groups.size == points.size == tournament.size
   claim are_in_range(links, points.size) and tournament.size == points.size
-  claim every other in 0..points.size {
-    if tournament.has(other) { (old tournament).has(other) or groups[other].size > 0 }
+  claim every slot in 0..points.size {
+    if tournament.has(slot) { (old tournament).has(slot) or groups[slot].size > 0 }
   }
 
-  Link { before, after } = chain.unlink(edit links, leader)
+  Link { before, after } = chain.unlink(edit links, gap)
   for neighbour in [before, after] {
     if not groups[neighbour].is_empty() {
       tournament.put(neighbour, chain.area_at(points, links, neighbour))
