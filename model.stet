@@ -83,7 +83,7 @@ pub proof fn finds_smallest(points: [Point], left: [Int], end: Int, best: Int) {
 }
 
 // What's left is the vertices that will go later, and the endpoints.
-pub proof fn are_left(points: [Point], count: Int, vertices: [Int]) {
+pub proof fn later_removals_are_left(points: [Point], count: Int, vertices: [Int]) {
   spec inner = max(points.size - 2, 0)
 
   require 0 <= count <= inner, vertices.size == points.size - count
@@ -93,7 +93,7 @@ pub proof fn are_left(points: [Point], count: Int, vertices: [Int]) {
 
   claim is_permutation(vertices, left_after(points, count))
 
-  if count < inner { are_left(points, count + 1, vertices[1..]) }
+  if count < inner { later_removals_are_left(points, count + 1, vertices[1..]) }
 }
 
 // More removals never bring a vertex back.

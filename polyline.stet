@@ -148,7 +148,7 @@ fn RankedLine.indices_after(self, count: Size) -> List<Size> {
   var indices = @removals[count..].map(removal => removal.vertex)
   if @points.size > 0 { indices.push(0) }
   if @points.size > 1 { indices.push(@points.size - 1) }
-  proof model.are_left(@positions, count, indices)
+  proof model.later_removals_are_left(@positions, count, indices)
   indices.sort_by_int(index => index)
   proof permutation_sorted(indices, model.left_after(@positions, count), (a, b) => a < b)
   indices

@@ -1,15 +1,19 @@
 import random
 import sim
 import ./test/helpers/panics { panic_of }
-import ./test/helpers/slow_line { Cell, Spot }
+import ./test/helpers/slow_line { Cell, GridPoint }
 
 data Town { name: Text, east: F64, north: F64 }
 
 fn rank_pairs(pairs: [(F64, F64)]) -> RankedLine<(F64, F64)> { rank(pairs, pair => pair) }
 
-fn rank_spots(spots: [Spot]) -> RankedLine<Spot> { rank(spots, spot => (F64(spot.x), F64(spot.y))) }
+fn rank_grid_points(points: [GridPoint]) -> RankedLine<GridPoint> {
+  rank(points, point => (F64(point.x), F64(point.y)))
+}
 
-fn spots_of(cells: [(Cell, Cell)]) -> List<Spot> { cells.map(((x, y)) => Spot { x, y }) }
+fn grid_points_of(cells: [(Cell, Cell)]) -> List<GridPoint> {
+  cells.map(((x, y)) => GridPoint { x, y })
+}
 
 // Its vertices go in the order 1, 3, 2, with effective areas of 0, 3 and 8.
 const hill: List<(F64, F64)> = [(0.0, 0.0), (1.0, 2.0), (2.0, 4.0), (3.0, -1.0), (4.0, 0.0)]
@@ -76,12 +80,12 @@ test "coordinates are asked for once, and never by a query" {
 }
 
 test "every budget matches the slow way" (cells: List<(Cell, Cell)>) {
-  spots = spots_of(cells)
-  line = rank_spots(spots)
-  expect line.by_budget(spots.size) == spots
-  for stage in slow_line.stages(spots) {
+  points = grid_points_of(cells)
+  line = rank_grid_points(points)
+  expect line.by_budget(points.size) == points
+  for stage in slow_line.stages(points) {
     expect line.indices_by_budget(stage.left.size) == stage.left
-    expect line.by_budget(stage.left.size) == stage.left.map(index => spots[index])
+    expect line.by_budget(stage.left.size) == stage.left.map(index => points[index])
   }
 }
 
@@ -154,23 +158,23 @@ test "a spike's tip is the first to go, however long the spike is" {
 }
 
 test "every tolerance matches the slow way" (cells: List<(Cell, Cell)>) {
-  spots = spots_of(cells)
-  line = rank_spots(spots)
-  stages = slow_line.stages(spots)
+  points = grid_points_of(cells)
+  line = rank_grid_points(points)
+  stages = slow_line.stages(points)
   areas = line.effective_areas()
   expect stages.all(stage => areas[stage.removed] == stage.area)
 
   // These fall on and between all the areas that the grid allows.
   for quarters in -1..=73 {
     tolerance = F64(quarters) / 4.0
-    var left = List<Size>.filled_by(spots.size, i => i)
+    var left = List<Size>.filled_by(points.size, i => i)
     for stage in stages {
       if stage.area >= tolerance { break }
       left = stage.left
     }
 
     expect line.indices_by_tolerance(tolerance) == left
-    expect line.by_tolerance(tolerance) == left.map(index => spots[index])
+    expect line.by_tolerance(tolerance) == left.map(index => points[index])
   }
 }
 

@@ -12,7 +12,7 @@ import ./triangle { Point }
 
 pub type Detail = budget(Int) | tolerance(Tolerance)
 
-fn kept(line: RankedLine<Int>, detail: Detail) -> List<Size> {
+fn kept_of_line(line: RankedLine<Int>, detail: Detail) -> List<Size> {
   match detail {
     :budget(budget) => line.indices_by_budget(budget)
     :tolerance(tolerance) => line.indices_by_tolerance(tolerance)
@@ -20,15 +20,15 @@ fn kept(line: RankedLine<Int>, detail: Detail) -> List<Size> {
 }
 
 pub proof fn keeps_endpoints_and_order(line: RankedLine<Int>, detail: Detail) {
-  spec indices = kept(line, detail)
+  spec indices = kept_of_line(line, detail)
   claim line.points.is_empty() or (indices.first() == 0 and indices.last() == line.points.size - 1)
   claim every at in 1..indices.size { indices[at - 1] < indices[at] }
 }
 
 // This holds even if one result is by a budget and the other by a tolerance.
 pub proof fn coarser_is_in_finer(line: RankedLine<Int>, one: Detail, other: Detail) {
-  spec coarse = kept(line, one)
-  spec fine = kept(line, other)
+  spec coarse = kept_of_line(line, one)
+  spec fine = kept_of_line(line, other)
   claim if coarse.size <= fine.size {
     every index in coarse { fine.has(index) }
   }
@@ -50,7 +50,7 @@ pub proof fn no_tolerance_keeps_everything(line: RankedLine<Int>, tolerance: Tol
 }
 
 // A query only reads the areas that ranking recorded.
-pub fn simplified(line: RankedLine<(F64, F64)>, detail: Detail) -> List<(F64, F64)> {
+pub fn simplified_line(line: RankedLine<(F64, F64)>, detail: Detail) -> List<(F64, F64)> {
   claim triangle.area never called
   claim triangle.is_flat never called
 
@@ -62,11 +62,11 @@ pub fn simplified(line: RankedLine<(F64, F64)>, detail: Detail) -> List<(F64, F6
 
 // A generic function is only proved for the types and closures that something gives it. These
 // points can have any coordinates.
-pub fn effective_areas_of(points: [(F64, F64)]) -> List<F64> {
+pub fn effective_areas_of_line(points: [(F64, F64)]) -> List<F64> {
   polyline.rank(points, point => point).effective_areas()
 }
 
-fn drawn<P>(drawing: RankedDrawing<P>, detail: Detail) -> List<List<Size>> {
+fn kept_of_drawing<P>(drawing: RankedDrawing<P>, detail: Detail) -> List<List<Size>> {
   match detail {
     :budget(budget) => drawing.indices_by_budget(budget)
     :tolerance(tolerance) => drawing.indices_by_tolerance(tolerance)
@@ -75,11 +75,12 @@ fn drawn<P>(drawing: RankedDrawing<P>, detail: Detail) -> List<List<Size>> {
 
 spec fn point_count(lines: [List<Size>]) -> Int { lines.sum(indices => indices.size) }
 
-pub data Spot { place: (F64, F64), is_pinned: Bool }
+// Stands for the point type of a user who ranks a drawing.
+pub data Mark { place: (F64, F64), is_pinned: Bool }
 
 // Any of these points may be pinned, or none.
-pub fn drawing_of(lines: [List<Spot>]) -> RankedDrawing<Spot> {
-  polyline.rank_drawing(lines, spot => spot.place, spot => spot.is_pinned)
+pub fn drawing_of(lines: [List<Mark>]) -> RankedDrawing<Mark> {
+  polyline.rank_drawing(lines, mark => mark.place, mark => mark.is_pinned)
 }
 
 // This has `rank_drawing` proved for a call that leaves out `is_pinned` too.
@@ -87,54 +88,57 @@ pub fn unpinned_drawing_of(lines: [List<(F64, F64)>]) -> RankedDrawing<(F64, F64
   polyline.rank_drawing(lines, point => point)
 }
 
-pub proof fn pinned_point_stays(lines: [List<Spot>], detail: Detail, pin: Vertex) {
+pub proof fn pinned_point_stays(lines: [List<Mark>], detail: Detail, pin: Vertex) {
   require pin.line < lines.size, pin.index < lines[pin.line].size
   require lines[pin.line][pin.index].is_pinned
-  claim if drawing_of(lines) returns drawing { drawn(drawing, detail)[pin.line].has(pin.index) }
+  claim if drawing_of(lines) returns drawing {
+    kept_of_drawing(drawing, detail)[pin.line].has(pin.index)
+  }
+
   claim if drawing_of(lines) returns drawing {
     drawing.effective_areas()[pin.line][pin.index] == F64.infinity()
   }
 }
 
-pub proof fn lines_stay_joined(lines: [List<Spot>], detail: Detail, one: Vertex, other: Vertex) {
+pub proof fn lines_stay_joined(lines: [List<Mark>], detail: Detail, one: Vertex, other: Vertex) {
   require one.line < lines.size, one.index < lines[one.line].size
   require other.line < lines.size, other.index < lines[other.line].size
   require one.line != other.line
   require lines[one.line][one.index].place == lines[other.line][other.index].place
   claim if drawing_of(lines) returns drawing {
-    drawn(drawing, detail)[one.line].has(one.index)
-      == drawn(drawing, detail)[other.line].has(other.index)
+    kept_of_drawing(drawing, detail)[one.line].has(one.index)
+      == kept_of_drawing(drawing, detail)[other.line].has(other.index)
   }
 }
 
-pub proof fn ring_keeps_four_points(lines: [List<Spot>], detail: Detail, ring: Size) {
+pub proof fn ring_keeps_four_points(lines: [List<Mark>], detail: Detail, ring: Size) {
   require ring < lines.size, lines[ring].size >= 4
   require lines[ring][0].place == lines[ring][lines[ring].size - 1].place
-  claim if drawing_of(lines) returns drawing { drawn(drawing, detail)[ring].size >= 4 }
+  claim if drawing_of(lines) returns drawing { kept_of_drawing(drawing, detail)[ring].size >= 4 }
 }
 
 // A ring that wasn't drawn flat keeps two points that make a triangle with its start.
-pub proof fn ring_is_never_flattened(lines: [List<Spot>], detail: Detail, ring: Size) {
+pub proof fn ring_is_never_flattened(lines: [List<Mark>], detail: Detail, ring: Size) {
   require ring < lines.size, lines[ring].size >= 4
   require lines[ring][0].place == lines[ring][lines[ring].size - 1].place
   require not is_flat(lines[ring])
 
-  spec spots = lines[ring]
+  spec marks = lines[ring]
   claim if drawing_of(lines) returns drawing {
-    any second in drawn(drawing, detail)[ring] {
-      any third in drawn(drawing, detail)[ring] {
-        not are_in_line(spots[0], spots[second], spots[third])
+    any second in kept_of_drawing(drawing, detail)[ring] {
+      any third in kept_of_drawing(drawing, detail)[ring] {
+        not are_in_line(marks[0], marks[second], marks[third])
       }
     }
   }
 
   if drawing_of(lines) returns drawing {
     spec points = drawing.positions_of(ring)
-    prove points.size == spots.size
-      and every index, spot in spots { identical(points[index], spot.point()) }
+    prove points.size == marks.size
+      and every index, mark in marks { identical(points[index], mark.point()) }
     prove rings.needs_corners(points)
-    prove any second in drawn(drawing, detail)[ring] {
-      any third in drawn(drawing, detail)[ring] {
+    prove any second in kept_of_drawing(drawing, detail)[ring] {
+      any third in kept_of_drawing(drawing, detail)[ring] {
         not triangle.is_flat(points[0], points[second], points[third])
       }
     }
@@ -142,21 +146,21 @@ pub proof fn ring_is_never_flattened(lines: [List<Spot>], detail: Detail, ring: 
 }
 
 // Whether these points are all at one place, or all on the straight line from the first to another.
-spec fn is_flat(spots: [Spot]) -> Bool {
-  (every spot in spots { spot.place == spots[0].place }) or any other in spots {
-    other.place != spots[0].place and every spot in spots {
-      spot.place == spots[0].place
-        or identical(spot.place, other.place)
-        or are_in_line(spots[0], other, spot)
+spec fn is_flat(marks: [Mark]) -> Bool {
+  (every mark in marks { mark.place == marks[0].place }) or any other in marks {
+    other.place != marks[0].place and every mark in marks {
+      mark.place == marks[0].place
+        or identical(mark.place, other.place)
+        or are_in_line(marks[0], other, mark)
     }
   }
 }
 
-spec fn are_in_line(a: Spot, b: Spot, c: Spot) -> Bool {
+spec fn are_in_line(a: Mark, b: Mark, c: Mark) -> Bool {
   triangle.is_flat(a.point(), b.point(), c.point())
 }
 
-spec fn Spot.point(self) -> Point { Point { x: @place.0, y: @place.1 } }
+spec fn Mark.point(self) -> Point { Point { x: @place.0, y: @place.1 } }
 
 pub proof fn each_line_keeps_endpoints_and_order(
   drawing: RankedDrawing<Int>,
@@ -165,7 +169,7 @@ pub proof fn each_line_keeps_endpoints_and_order(
 ) {
   require line < drawing.lines.size
 
-  spec indices = drawn(drawing, detail)[line]
+  spec indices = kept_of_drawing(drawing, detail)[line]
   spec size = drawing.lines[line].size
   claim if size == 0 {
     indices.size == 0
@@ -177,8 +181,8 @@ pub proof fn each_line_keeps_endpoints_and_order(
 }
 
 pub proof fn coarser_drawing_is_in_finer(drawing: RankedDrawing<Int>, one: Detail, other: Detail) {
-  spec coarse = drawn(drawing, one)
-  spec fine = drawn(drawing, other)
+  spec coarse = kept_of_drawing(drawing, one)
+  spec fine = kept_of_drawing(drawing, other)
   claim if point_count(coarse) <= point_count(fine) {
     every line, indices in coarse {
       every index in indices { fine[line].has(index) }
@@ -189,7 +193,7 @@ pub proof fn coarser_drawing_is_in_finer(drawing: RankedDrawing<Int>, one: Detai
 // No result that fits a budget is finer than the one that it gets. So a larger budget never gets
 // fewer points.
 pub proof fn budget_gets_finest_that_fits(drawing: RankedDrawing<Int>, budget: Int, other: Detail) {
-  spec count = point_count(drawn(drawing, other))
+  spec count = point_count(kept_of_drawing(drawing, other))
   claim count >= drawing.fewest_points()
   claim if count <= budget { count <= point_count(drawing.indices_by_budget(budget)) }
 }
@@ -207,7 +211,7 @@ pub fn simplified_drawing(
   }
 }
 
-pub fn effective_areas_in(drawing: RankedDrawing<(F64, F64)>) -> List<List<F64>> {
+pub fn effective_areas_of_drawing(drawing: RankedDrawing<(F64, F64)>) -> List<List<F64>> {
   claim triangle.area never called
   claim triangle.is_flat never called
 

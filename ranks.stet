@@ -64,7 +64,7 @@ pub fn Ranks.effective_areas(self) -> List<List<F64>> {
 pub fn Ranks.indices_after(self, count: Size) -> List<List<Size>> {
   claim result.size == @positions.size
   claim result.sum(indices => indices.size) == @size_after(count)
-  claim every line, indices in result { indices == left_after(@schedule.steps[line], count) }
+  claim every line, indices in result { indices == indices_left(@schedule.steps[line], count) }
   claim every line, indices in result {
     every index in 0..@positions[line].size {
       @order.find(Vertex { line, index }) is some(at)
@@ -74,12 +74,12 @@ pub fn Ranks.indices_after(self, count: Size) -> List<List<Size>> {
 
   left = @order[@removed_by(count)..]
   lines = by_line(left, @schedule.steps.size)
-  prove every line, indices in lines { indices == left_after(@schedule.steps[line], count) } by {
+  prove every line, indices in lines { indices == indices_left(@schedule.steps[line], count) } by {
     prove every index in 0..@schedule.steps[line].size {
       indices.has(index) == left.has(Vertex { line, index })
     }
 
-    are_left(@schedule.steps[line], count, indices)
+    equals_indices_left(@schedule.steps[line], count, indices)
   }
 
   lines
@@ -136,7 +136,7 @@ spec fn are_dealt(vertices: [Vertex], lines: [List<Size>]) -> Bool {
 }
 
 // The indices that a line has left after `count` steps, given the step that removes each point.
-spec fn left_after(steps: [Size], count: Int) -> List<Int> {
+spec fn indices_left(steps: [Size], count: Int) -> List<Int> {
   decreases steps.size
   claim result.size >= steps.count(step => step == no_step) or count > no_step
   claim every index in result { 0 <= index < steps.size and steps[index] >= count }
@@ -146,21 +146,22 @@ spec fn left_after(steps: [Size], count: Int) -> List<Int> {
   }
 
   last = steps.last() else return []
-  earlier = left_after(steps[..steps.size - 1], count)
+  earlier = indices_left(steps[..steps.size - 1], count)
   if last >= count { earlier + [steps.size - 1] } else { earlier }
 }
 
-proof fn are_left(steps: [Size], count: Int, indices: [Size]) {
+// A rising list that has just the indices which are left is the one that `indices_left` gives.
+proof fn equals_indices_left(steps: [Size], count: Int, indices: [Size]) {
   require indices.all_distinct(index => index), indices.sorted((a, b) => a < b)
   require every index in indices { index < steps.size }
   require every index, step in steps { indices.has(index) == (step >= count) }
-  claim indices == left_after(steps, count)
+  claim indices == indices_left(steps, count)
 
   prove every index in indices {
-    steps[index] >= count and left_after(steps, count).has(index)
+    steps[index] >= count and indices_left(steps, count).has(index)
   }
 
-  same_members_sorted(indices, left_after(steps, count), (a, b) => a < b)
+  same_members_sorted(indices, indices_left(steps, count), (a, b) => a < b)
 }
 
 proof fn more_steps_leave_no_more(ranks: Ranks, fewer: Size, more: Size) {

@@ -1,6 +1,6 @@
 import random
 import sim
-import ./test/helpers/slow_line { Cell, Spot }
+import ./test/helpers/slow_line { Cell, GridPoint }
 
 // Removes the vertices of a line whose x goes up by one at each point.
 fn removals_of(heights: [F64]) -> List<(Size, F64)> {
@@ -8,10 +8,10 @@ fn removals_of(heights: [F64]) -> List<(Size, F64)> {
   remove_all(points).map(removal => (removal.vertex, removal.area))
 }
 
-fn expect_slow_order(spots: [Spot]) {
-  removals = remove_all(spots.map(spot => Point { x: F64(spot.x), y: F64(spot.y) }))
+fn expect_slow_order(points: [GridPoint]) {
+  removals = remove_all(points.map(point => Point { x: F64(point.x), y: F64(point.y) }))
   expect removals
-    == slow_line.stages(spots).map(stage => Removal { vertex: stage.removed, area: stage.area })
+    == slow_line.stages(points).map(stage => Removal { vertex: stage.removed, area: stage.area })
 }
 
 test "a line of under three points has nothing to remove" {
@@ -35,13 +35,13 @@ test "a recorded area never falls below the previous one" {
 }
 
 test "it matches the slow way on a small grid" (cells: List<(Cell, Cell)>) {
-  expect_slow_order(cells.map(((x, y)) => Spot { x, y }))
+  expect_slow_order(cells.map(((x, y)) => GridPoint { x, y }))
 }
 
 test "it matches the slow way on every line of up to five points on a grid of nine" {
   for size in 0..=5 {
     for code in 0..9.pow(size) {
-      expect_slow_order(List.filled_by(size, i => Spot {
+      expect_slow_order(List.filled_by(size, i => GridPoint {
         x: code / 9.pow(i) % 3,
         y: code / 9.pow(i) / 3 % 3,
       }))
@@ -50,15 +50,15 @@ test "it matches the slow way on every line of up to five points on a grid of ni
 }
 
 test "it matches the slow way on long walks" (seed: u32, extra: u8) {
-  var rng = random.new(seed), spots = List<Spot>(), x = 0, y = 0
+  var rng = random.new(seed), points = List<GridPoint>(), x = 0, y = 0
   stride = rng.between(1, 1000)
   for _ in 0..100 + Int(extra) {
     x += rng.between(-stride, stride)
     y += rng.between(-stride, stride)
-    spots.push(Spot { x, y })
+    points.push(GridPoint { x, y })
   }
 
-  expect_slow_order(spots)
+  expect_slow_order(points)
 }
 
 test "the ranks take 16 bytes a point, and finding them takes 48 more" {

@@ -64,9 +64,9 @@ test "it matches the slow way on rings that are nearly flat" (seed: u32) {
 
 // Where points repeat, a ring can be far from flat though none of its vertices has any area.
 test "it matches the slow way for every ring of seven points on four places, three in a row" {
-  spots: List<Pair> = [(0.0, 0.0), (1.0, 0.0), (3.0, 0.0), (1.0, 1.0)]
-  start = spots[each(0..4)]
+  choices: List<Pair> = [(0.0, 0.0), (1.0, 0.0), (3.0, 0.0), (1.0, 1.0)]
+  start = choices[each(0..4)]
   for code in 0..4.pow(5) {
-    expect_slow_steps([[start] + List.filled_by(5, i => spots[code / 4.pow(i) % 4]) + [start]])
+    expect_slow_steps([[start] + List.filled_by(5, i => choices[code / 4.pow(i) % 4]) + [start]])
   }
 }

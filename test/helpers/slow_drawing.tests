@@ -29,7 +29,7 @@ pub fn history(
         points = lines[line]
         going: List<(Size, Size)> = match kinds[line][kept[at]] {
           :unshared => [(line, kept[at])]
-          :border => points_at(lines, points[kept[at]])
+          :border => visits_to(lines, points[kept[at]])
           :junction => continue
         }
 
@@ -64,7 +64,7 @@ fn spoils_a_ring(lines: Lines, left: [List<Size>], going: [(Size, Size)]) -> Boo
 pub fn is_ring(line: [Pair]) -> Bool { line.size >= 4 and line.first() == line.last() }
 
 // Returns the line and the index of each point at a place.
-pub fn points_at(lines: Lines, place: Pair) -> List<(Size, Size)> {
+fn visits_to(lines: Lines, place: Pair) -> List<(Size, Size)> {
   var found = List<(Size, Size)>()
   for line, points in lines {
     for index, point in points {
@@ -76,7 +76,7 @@ pub fn points_at(lines: Lines, place: Pair) -> List<(Size, Size)> {
 }
 
 fn kind_of(lines: Lines, place: Pair) -> Kind {
-  found = points_at(lines, place)
+  found = visits_to(lines, place)
   if lines.count(line => line.has(place)) < 2 { return :unshared }
   if found.any(((line, index)) => index == 0 or index == lines[line].size - 1) { return :junction }
 

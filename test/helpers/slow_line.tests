@@ -3,7 +3,7 @@
 
 import big { Integer }
 
-pub data Spot { x: Int, y: Int }
+pub data GridPoint { x: Int, y: Int }
 
 // On a grid this small, triangles often tie, lie flat or share corners.
 pub type Cell = Int where -3 <= it <= 3
@@ -11,8 +11,8 @@ pub type Cell = Int where -3 <= it <= 3
 // What's left of the line after a removal, and what was recorded for the vertex that went.
 pub data Stage { left: List<Size>, removed: Size, area: F64 }
 
-pub fn stages(spots: [Spot]) -> List<Stage> {
-  stages_by(spots, (a, b, c) => F64(doubled_area(a, b, c)) / 2.0)
+pub fn stages(points: [GridPoint]) -> List<Stage> {
+  stages_by(points, (a, b, c) => F64(doubled_area(a, b, c)) / 2.0)
 }
 
 // The same, for any finite coordinates.
@@ -35,7 +35,7 @@ fn stages_by<P>(points: [P], area_of: fn(P, P, P) -> F64) -> List<Stage> {
   stages
 }
 
-fn doubled_area(a: Spot, b: Spot, c: Spot) -> Int {
+fn doubled_area(a: GridPoint, b: GridPoint, c: GridPoint) -> Int {
   (a.x * (b.y - c.y) + b.x * (c.y - a.y) + c.x * (a.y - b.y)).abs()
 }
 
