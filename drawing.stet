@@ -18,9 +18,9 @@ NotFiniteInDrawing is Shown {
   }
 }
 
-// Ranks all of a drawing's points together, in n log n time. `coordinates` gives a point's x and y
-// on a flat plane, and is called once for each point. Lines only meet where they have points whose
-// coordinates are exactly equal.
+// Ranks all of a drawing's points together, in expected n log n time. `coordinates` gives a point's
+// x and y on a flat plane, and is called once for each point. Lines only meet where they have
+// points whose coordinates are exactly equal.
 //
 // `is_pinned` is also called once for each point, and says whether every result has to keep it. A
 // pin on a border keeps every point at that place, so that the border's lines stay joined.

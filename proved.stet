@@ -146,6 +146,10 @@ pub proof fn ring_is_never_flattened(lines: [List<Mark>], detail: Detail, ring: 
 }
 
 // Whether these points are all at one place, or all on the straight line from the first to another.
+//
+// The `identical` clause says that `other` is on its own line, which the prover can't work out from
+// `triangle.is_flat`. rings.stet's definition needs that clause, and the proof has to show that
+// what's flat there is flat here. The two stay apart, so that one slip can't change both.
 spec fn is_flat(marks: [Mark]) -> Bool {
   (every mark in marks { mark.place == marks[0].place }) or any other in marks {
     other.place != marks[0].place and every mark in marks {

@@ -118,6 +118,7 @@ fn Remaining.move_corners_off(edit self, group: [Vertex]) -> Bool {
   true
 }
 
+// Records that a group goes in the next step, once it has passed all three checks.
 fn Remaining.remove(edit self, group: [Vertex]) {
   proved require places.is_group(@lines, group) and @step_count < no_step
   proved require every vertex in group { not @pins[vertex.line][vertex.index] }
@@ -249,7 +250,10 @@ proof fn corners_stay(
   after: [List<Size>],
   corners: [Corners?],
 ) {
-  require keeps_corners(lines, before, corners), has_shape(lines, after), lines.size <= no_step
+  // A proof's lists have no size limit, but each line's number has to fit in a Vertex. That holds a
+  // Size, and `no_step` is the largest Size.
+  require lines.size <= no_step
+  require keeps_corners(lines, before, corners), has_shape(lines, after)
   require every vertex: Vertex {
     if places.is_in(lines, vertex) and is_corner(corners, vertex) {
       after[vertex.line][vertex.index] == before[vertex.line][vertex.index]

@@ -60,6 +60,9 @@ pub spec fn Corners.make_triangle(self, ring: [Point]) -> Bool {
 }
 
 // Whether these points are all at one place, or all on the straight line from the first to another.
+//
+// The `identical` clause says that `other` is on its own line, which the prover can't work out from
+// `triangle.is_flat`. `==` wouldn't do, since the claims don't rule out a NaN coordinate.
 spec fn is_flat(ring: [Point]) -> Bool {
   (every point in ring { point == ring[0] }) or any other in ring {
     other != ring[0] and every point in ring {

@@ -1,5 +1,6 @@
 // Visvalingam's method for a whole drawing: takes the allowed step with the smallest triangle, in
-// whichever line it is, until none is allowed. It takes n log n time.
+// whichever line it is, until none is allowed. It takes expected n log n time, since places are
+// found by hashing.
 
 import ./chain { Link }
 import ./places { Vertex, has_shape }
