@@ -36,14 +36,9 @@ These hold for a single line and for each line of a drawing, unless they say whi
   so points that were rounded onto a straight run usually have a tiny area, and go in order of that.
 - With sides over about 1e154 or under about 1e-162, the areas all tie, as infinite or as 0. Such a
   line isn't refused, and a budget keeps its last vertices whatever their shape.
-- Where a single line doubles back exactly on itself, the turning point has no area. So it's among
-  the first to go, however long the spike is.
 - An empty line gives an empty result, and a line of one point gives that point once.
 - A repeated point is a vertex like any other, unless another line of its drawing has a point there
   too. Beside its twin, its triangle has no area, so it's among the first to go.
-- A ring that's ranked as a single line isn't special, so a budget under four leaves it no area.
 - A ring's four points include both copies of its endpoint.
-- Flat means exactly flat. So a ring may be left with only points that were rounded onto a straight
-  fence, which is a sliver too thin to see.
 - Two rings that run along the same border, but start at different places on it, keep both places.
 - A drawing that's refused isn't asked about its pins.

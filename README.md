@@ -1,13 +1,24 @@
 # polyline
 
-A Stet package that ranks a polyline's vertices once, by Visvalingam's effective area, and then gives
-nested simplifications for any point budget or area tolerance. A map can redraw a coastline at each
-zoom level, and a handwriting app can fit a pen stroke into a small message. It can also rank a
-[whole drawing](#a-whole-drawing), with one budget and borders that stay joined, and keep the points
-that you [pin](#pinning-points).
+This Stet package simplifies lines. You rank a line's points once, by Visvalingam's effective area,
+and then ask for as much detail as the moment needs, by a point budget or an area tolerance. A map can
+redraw a coastline at each zoom level, and a handwriting app can fit a pen stroke into a small message.
 
-Add it to your project with `stet add PATH_TO_THIS_FOLDER geo/polyline`. Keep your own point type,
-and pass a function that gives its coordinates:
+Every result keeps both endpoints and the original order, and asking for more detail only adds points.
+
+There are two ways to rank:
+- Choose [`rank`](#simplifying-one-line) for one line that stands alone, such as a pen stroke or a
+  track. Any point but its endpoints may go, so a budget under four leaves a closed line no area.
+- Choose [`rank_drawing`](#simplifying-a-drawing) if several lines share a budget, if their borders
+  have to stay joined, if a closed line mustn't collapse, or if you need to [pin](#pinning-points)
+  points. A drawing may have just one line.
+
+Before you rely on it, read its [limits](#limits) and [what's proved](#whats-proved-and-whats-tested).
+
+## Simplifying one line
+Add the package to your project with `stet add PATH_TO_THIS_FOLDER geo/polyline`. Keep your own point
+type, and pass a function that gives its coordinates. To try an example, save it as src/main.stet and
+run `stet run src/main.stet`. The comments show what it prints.
 
 ```stet
 import geo/polyline
@@ -37,30 +48,14 @@ fn main() {
 | `line.indices_by_budget(n)`, `line.indices_by_tolerance(area)` | The same, as indices in `line.points`, so no point is copied. |
 | `line.effective_areas()` | Returns each point's effective area. An endpoint's is infinite. |
 
-`stet add` reports unproved guards and loops that may not end. The package's claims rule those out,
-and `stet prove deps` checks that. Your code can call the package under `must only panic explicitly`,
-but not under `must not panic`, so write `claim never panics` on your own function instead.
+Ranking keeps removing the vertex that makes the smallest triangle with its two neighbours. If several
+tie, the earliest in the line goes first. A vertex's *effective area* is that triangle's area, or the
+effective area of the vertex that went before it, if that's larger.
 
-demo/main.stet draws an island's coast at six levels of detail:
-`stet run demo/main.stet > island.svg`.
+For a larger example, run `stet run demo/main.stet > island.svg` in this folder. It draws an island's
+coast at six levels of detail.
 
-## How it ranks
-It keeps removing the vertex that makes the smallest triangle with its two neighbours, and of several
-that tie, the earliest in the line. A vertex's effective area is that triangle's, or the previous
-vertex's effective area if that's larger.
-
-- Every result keeps both endpoints and the original order, and a coarser one is contained in a finer
-  one. A simplified line may cross itself.
-- Coordinates are on a flat plane, so project longitudes and latitudes first.
-- A triangle's area is the F64 that's nearest to its true area, whatever the sizes and the order of
-  its corners. So it's off by at most one part in 2^53, or below 2.3e-308, by half of 5e-324. An area
-  that's too large for an F64 is infinite. Areas that round to the same F64 tie, so rescale a line
-  whose sides are over 1e150 or under 1e-150, or its shape may not decide what's kept.
-- Ranking takes n log n time, and the ranks take 16 bytes a point. A query works out no areas, and
-  its time depends on how many points it returns. On a million points, ranking took 0.2 to 1.4 s, or
-  2.4 s with coordinates hundreds of powers of ten apart. A query for 500 of them took about 5 µs.
-
-## A whole drawing
+## Simplifying a drawing
 A drawing is a list of lines that are ranked together. These two regions share a border, from (0, 0)
 to (0, 6), and lose its points at the same time:
 
@@ -96,6 +91,7 @@ Each answer has one list for each line, in the order given, even for an empty li
 | `drawing.effective_areas()` | Returns each point's effective area. It's infinite if the point is never removed. |
 | `drawing.fewest_points()` | Returns how many points are left after all the steps, which is the smallest budget that can be met. |
 
+These rules decide which points go:
 - Two points are at the same place if their coordinates are exactly equal, and 0 equals -0. A place
   is *shared* if two or more lines have a point there. Lines that only come close, or that cross
   between their points, aren't joined.
@@ -112,28 +108,14 @@ Each answer has one list for each line, in the order given, even for an empty li
   as given only has to keep four points.
 - Each step is the allowed one with the smallest triangle in the whole drawing. Ties go to the
   earliest line and then the earliest point, and a border place counts where it first appears.
-  Simplified lines may still cross.
-- Ranking takes n log n time, however many lines share a place. A query works out no areas, and its
-  time depends on the points and lines that it returns. On a million points in 100,000 lines, ranking
-  took 0.2 to 0.6 s and up to 300 MB, and a query for all of them took about 30 ms.
-- The first `stet release` of a program that ranks drawings takes about a minute, since it proves
-  some of the package's claims again. Later ones reuse those proofs.
-
-### Limits
-- A ring that isn't flat may still be a thin sliver, or double back and enclose nothing. To keep a
-  region's shape, [pin](#pinning-points) its far corners, or ask for more detail.
-- A line that doubles back exactly, where no other line goes, loses that stretch first, from the tip
-  inward. A lone round trip along the 1,000 points (i, sin i) only reaches x = 99 at a budget of 200.
-  Pin its tip to save it.
-- Copies of a road that differ by missing or repeated points meet in many junctions, which raise
-  `fewest_points()`, perhaps above your budget. Give each copy the same points before you rank them,
-  and drop the repeats with `dedup()`.
 
 ## Pinning points
 Some points matter for a reason that their triangle doesn't show, such as a bus stop on a straight
 road. To keep them, pass `rank_drawing` a second function, which says whether a point is pinned:
 
 ```stet
+must only panic explicitly
+
 import geo/polyline
 
 data Waypoint { x: F64, y: F64, is_stop: Bool = false }
@@ -157,6 +139,9 @@ fn main() {
   Console.print("{drawing.indices_by_budget(4)}")  // [[0, 1, 3, 4]]
   Console.print("{drawing.indices_by_budget(0)}")  // [[0, 1, 4]]
   Console.print("{drawing.effective_areas()}")  // [[Infinity, Infinity, 1.5, 4.5, Infinity]]
+
+  coarsest = drawing.by_budget(0).first() else panic("the drawing has one line")
+  Console.print("{coarsest.map(point => point.x)}")  // [0, 1, 4]
 }
 ```
 
@@ -171,6 +156,48 @@ fn main() {
 - `is_pinned` is called once for each point, while ranking, and never by a query.
 - `rank` takes no pins. To pin a single line's points, rank it as a drawing of one line, as above. If
   it's a ring, it then keeps at least four.
+
+## Limits
+### Your coordinates
+- Coordinates are on a flat plane, so project longitudes and latitudes first.
+- A border whose copies differ by a rounding error isn't joined, and may come apart. Give the copies
+  the same coordinates first.
+- Copies of a road that differ by missing or repeated points meet in many junctions, which raise
+  `fewest_points()`, perhaps above your budget. Give each copy the same points before you rank them,
+  and drop the repeats with `dedup()`.
+- A triangle's area is the F64 that's nearest to its true area, whatever the sizes and the order of
+  its corners. So it's off by at most one part in 2^53, or below 2.3e-308, by half of 5e-324. An area
+  that's too large for an F64 is infinite. Areas that round to the same F64 tie, so rescale a line
+  whose sides are over 1e150 or under 1e-150, or its shape may not decide what's kept.
+
+### The shapes that you get
+- A simplified line may cross itself, and lines that were apart may cross each other.
+- Flat means exactly flat, so a ring that isn't flat may still be a sliver too thin to see, as when
+  its points were rounded onto a straight fence. It may also double back and enclose nothing. To keep
+  a region's shape, pin its far corners, or ask for more detail.
+- A line that doubles back exactly, where no other line goes, loses that stretch first, from the tip
+  inward, however long it is. That happens with `rank` too. A lone round trip along the 1,000 points
+  (i, sin i) only reaches x = 99 at a budget of 200. Pin its tip to save it.
+
+### Your program
+- Ranks can't be saved as JSON. Rank again, or send the effective areas.
+- Under `must only panic explicitly`, take one line of a result by `.first() else panic(...)`, as the
+  last example does, since `[0]` is refused.
+- You can't call the package under `must not panic`. Write `claim never panics` on your own function
+  instead.
+- `stet add` reports unproved guards and loops that may not end. The package's claims rule those out,
+  and `stet prove deps` checks that.
+- The first `stet release` of a program that ranks drawings takes about a minute, since it proves
+  some of the package's claims again. Later ones reuse those proofs.
+
+## Speed and memory
+Ranking a line takes n log n time, and its ranks take 16 bytes a point. Ranking a drawing takes
+n log n time too, however many lines share a place. That's expected time, since its places are found
+by hashing. A query works out no areas, and its time depends on the points and lines that it returns.
+
+A line of a million points took 0.2 to 1.4 s to rank, or 2.4 s with coordinates hundreds of powers of
+ten apart. A query for 500 of its points took about 5 µs. A drawing of a million points in 100,000
+lines took 0.2 to 0.6 s and up to 300 MB to rank, and a query for all of them took about 30 ms.
 
 ## What's proved, and what's tested
 The proofs cover lines and drawings of any size, with any coordinates and any pins. They're checked
@@ -211,23 +238,25 @@ This is checked at run time, on every call:
 - A tolerance isn't NaN. Tests see each query by tolerance panic on one.
 
 These are only tested:
-- That a triangle's area is the nearest F64. It's compared bit for bit with big integers, with the
-  corners in every order: on mixed sizes, slivers, ties in rounding, and both ends of an F64's range.
-  So is whether three points are on one straight line. Whole lines are compared with a second slow
-  way, in test/helpers/slow_line.tests, which uses none of the package.
-- Which steps a drawing allows, their order and their areas, and so that junctions stay and that
+- A triangle's area is the nearest F64, and the test for three points on one straight line is exact.
+  Both are compared with big integers, with the corners in every order, on mixed sizes, slivers, ties
+  in rounding, and both ends of an F64's range. Whole lines are compared with a second slow way, in
+  test/helpers/slow_line.tests, which uses none of the package.
+- A drawing takes the right steps, in the right order and with the right areas. So junctions stay, and
   `fewest_points()` is as small as the rules allow. The proofs would hold even if no point ever went.
   Generated tangles of borders and rings, nearly flat rings, and routes that go to and fro are
-  compared with the slow way in test/helpers/slow_drawing.tests, at every budget and tolerance,
-  with and without pins.
-- That a pin keeps no more than it has to, and so that pinning nothing, or only points that already
-  stay, changes no answer. Also that `is_pinned` is called once for each point.
-- The speed. test/scale.stet times long lines of five shapes. Ranking has 30 seconds, which rules out
-  quadratic time but doesn't show n log n. A thousand small budgets, or a thousand large tolerances,
-  have to take less than five queries for the whole line do. test/scale_drawing.stet ranks ten
-  drawings of a million points within the same limit, with and without pins, and times small queries
-  on one of them.
-- A single line's 16 bytes a point. Tests count what the removals allocate, and what the line holds.
-- The examples above. test/readme.sh releases each in a new project, and checks what it prints.
-- That your program can be released. test/release.sh releases one that calls every function, with
-  points that are plain, own or borrow text, or can't be copied.
+  compared with the slow way in test/helpers/slow_drawing.tests, at every budget and tolerance, with
+  and without pins.
+- A pin keeps no more than it has to, so pinning nothing, or only points that already stay, changes no
+  answer. Tests also see that `is_pinned` is called once for each point.
+- Ranking and queries are quick. test/scale.stet times long lines of five shapes. Ranking has 30
+  seconds, which rules out quadratic time but doesn't show n log n. A thousand small budgets, or a
+  thousand large tolerances, have to take less than five queries for the whole line do.
+  test/scale_drawing.stet ranks ten drawings of a million points within the same limit, with and
+  without pins, and times small queries on one of them.
+- A single line's ranks take 16 bytes a point. Tests count what the removals allocate, and what the
+  line holds.
+- The examples above run as shown. test/readme.sh releases each in a new project, and checks what it
+  prints.
+- Your program can be released. test/release.sh releases one that calls every function, with points
+  that are plain, own or borrow text, or can't be copied.
