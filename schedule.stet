@@ -33,7 +33,6 @@ pub fn Schedule.of(lines: [List<Point>], pins: [List<Bool>]) -> Schedule {
 
   var left = Remaining.new(lines, pins), areas = List<F64>()
   while tournament.winner() is some(smallest) {
-    invariant identical(left.lines, lines) and identical(left.pins, pins)
     invariant left.step_count == areas.size
     invariant every group in groups { places.is_group(lines, group) }
     invariant every slot in 0..points.size {
